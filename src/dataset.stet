@@ -1,0 +1,69 @@
+// All that's known about the records at one version, and the change that each version makes to it.
+import ./links { Tag }
+
+// Where a record was placed when it arrived. It never changes.
+pub type Side = train | test
+
+pub data Record { id: Text, label: Text, side: Side }
+
+pub data Correction { record: Size, label: Text }
+
+// What one version adds. Its tags may be about its own arrivals, or about earlier records.
+pub data Change {
+  arrivals: List<Record> = [],
+  tags: List<Tag> = [],
+  corrections: List<Correction> = [],
+}
+
+pub fn Change.is_empty(self) -> Bool {
+  @arrivals.is_empty() and @tags.is_empty() and @corrections.is_empty()
+}
+
+pub type InvalidChange = repeated_id | unknown_record
+
+pub type Dataset {
+  pub readonly records: List<Record> = [],
+  pub readonly tags: List<Tag> = [],
+  pub readonly numbers: Map<Text, Size> = Map(),  // Each record's position, by its id.
+}
+  // No two records have the same id.
+  claim every number, record in @records { @numbers.get(record.id) == number }
+  claim every tag in @tags { tag.record < @records.size }
+
+// Says that `later` begins with the records of `earlier`, each with the same id on the same side.
+pub spec fn keeps_assignments(earlier: [Record], later: [Record]) -> Bool {
+  earlier.size <= later.size and every number, record in earlier {
+    later[number].id == record.id and later[number].side == record.side
+  }
+}
+
+pub fn Dataset.after(changes: [Change]) -> Dataset {
+  // Every record is where it was first placed, and no link is forgotten.
+  claim if succeeds {
+    result.records.size == changes.flat_map(change => change.arrivals).size
+      and keeps_assignments(changes.flat_map(change => change.arrivals), result.records)
+      and result.tags == changes.flat_map(change => change.tags)
+  }
+
+  var records = List<Record>(), tags = List<Tag>()
+  for change in changes {
+    records.extend(change.arrivals)
+    tags.extend(change.tags)
+  }
+
+  var numbers = Map<Text, Size>()
+  for number, record in records {
+    if numbers.has(record.id) { fail InvalidChange.repeated_id }
+    numbers[record.id] = number
+  }
+
+  if tags.any(tag => tag.record >= records.size) { fail InvalidChange.unknown_record }
+  for change in changes {
+    for correction in change.corrections {
+      if correction.record >= records.size { fail InvalidChange.unknown_record }
+      records[correction.record].label = correction.label
+    }
+  }
+
+  Dataset { records, tags, numbers }
+}
