@@ -1,0 +1,42 @@
+fn read(text: Str) -> Batch { parse(text, ["plant", "visit"]) }
+
+test "columns are found by name, and link values are normalized" {
+  batch = read("\u{feff}Visit,path, ID ,label,plant\r\n,x.jpg, A1 ,\"Oak, red\", P7\r\n,,,,\r\n")
+  expect batch.rows
+    == [Description { line: 2, id: "A1", label: "Oak, red", links: [("plant", "p7")] }]
+  expect batch.ignored_columns == ["path"]
+}
+
+test "an accent matches however it was typed" {
+  rows = read("id,label,plant,visit\na,oak,Ch\u{ea}ne,\nb,oak,che\u{302}ne,\n").rows
+  expect rows[0].links == rows[1].links
+}
+
+test "a missing column is refused, since it could hide a link" {
+  expect read("id,label,plant\na,oak,p\n") fails :missing_column("visit")
+  expect read("") fails :missing_column("id")
+}
+
+test "a bad row is refused with its line" {
+  start = "id,label,plant,visit\na,oak,p,v\n"
+  expect read("{start} ,oak,p,v\n") fails :empty_cell(3, "id")
+  expect read("{start}b,,p,v\n") fails :empty_cell(3, "label")
+  expect read("{start}b,oak,p,NA\n") fails :placeholder(3, "visit", "NA")
+  expect read("{start}b,oak,p\n") fails :malformed(csv.ParseError {
+    line: 3,
+    kind: :wrong_cell_count,
+  })
+
+  expect read("id,label,plant,visit,Plant\n") fails :malformed(csv.ParseError {
+    kind: :duplicate_column,
+    ..,
+  })
+}
+
+test "damaged input is read or refused, and never panics" (position: u16, new_byte: u8?) {
+  var input = copy "id,label,plant,visit\na,\"oak\",p,v\r\nb,elm,,v\n".bytes
+  at = Int(position) % input.size
+  if new_byte is some(byte) { input[at] = byte } else { input.truncate(at) }
+  batch = read(input.utf8_lossy()) catch _ { return }
+  expect batch.rows.all(row => not row.id.is_empty() and not row.label.is_empty())
+}
