@@ -11,6 +11,13 @@ pub type Percent = Int where 1 <= it <= 99
 // How many of a label's records are on each list. Withdrawn ones don't count, so they get replaced.
 pub data Tally { train: Int = 0, test: Int = 0 }
 
+pub fn Tally.add(edit self, side: Side, count: Int) {
+  match side {
+    :train => @train += count
+    :test => @test += count
+  }
+}
+
 // `name` is the id of one of its records, and `labels` counts its records of each label.
 pub data Group { name: Text, labels: Map<Text, Int> }
 
