@@ -1,0 +1,42 @@
+// A split's folder. ledger.json is its only memory, and saving it is what makes a version. The
+// folders v1, v2 and so on are copies for other programs to read.
+import io
+import ./divide { Divide, Standing }
+import ./ledger { Ledger }
+import ./lists
+
+pub type Problem = no_split | already_started
+
+fn ledger_path(folder: Path) -> Path { "{folder}/ledger.json" }
+
+fn version_path(folder: Path, version: Int) -> Path { "{folder}/v{version}" }
+
+pub fn create(folder: Path, ledger: Ledger) {
+  io.make_folders(folder)
+  io.save_new(ledger_path(folder), ledger.encode()) catch io.Error { reason: :exists, .. } {
+    fail Problem.already_started
+  }
+}
+
+// Keeps other writers out until it's dropped. Readers don't need it.
+pub fn lock(folder: Path) -> io.Lock {
+  io.lock("{folder}/") catch io.Error { reason: :missing, .. } { fail Problem.no_split }
+}
+
+pub fn load(folder: Path) -> Ledger {
+  saved = io.read(ledger_path(folder)) catch io.Error { reason: :missing, .. } {
+    fail Problem.no_split
+  }
+
+  Ledger.decode(saved)
+}
+
+pub fn save(folder: Path, ledger: Ledger) { io.save(ledger_path(folder), ledger.encode()) }
+
+pub fn write_version(folder: Path, version: Int, divide: Divide) {
+  target = version_path(folder, version)
+  io.make_folders(target)
+  for standing in Standing.all {
+    io.save("{target}/{standing.name}.csv", lists.render(divide, standing))
+  }
+}
