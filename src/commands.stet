@@ -3,11 +3,14 @@ import io
 import ./descriptions
 import ./divide { Standing }
 import ./intake
+import ./leaks
 import ./ledger { Ledger }
 import ./lists
 import ./placement { Percent }
 import ./reports
 import ./store
+
+const leaks_shown = 10
 
 pub fn init(folder: Path, link_columns: [Text], test_percent: Percent) -> Text {
   columns = Set.of(link_columns.map(column => descriptions.normalized(column))).keys()
@@ -26,10 +29,12 @@ pub fn add(folder: Path, file: Path) -> Text {
   if change.is_empty() { return "Nothing is new, so no version was made.\n" }
 
   after = ledger.append(change)
+  found = leaks.find(before, after)
   store.save(folder, ledger)
-  store.write_version(folder, ledger.latest(), after)
+  store.write_version(folder, ledger.latest(), after, found)
   "Version {ledger.latest()}: {reports.totals(after)}"
     + reports.arrivals(change)
+    + reports.new_leaks(found, leaks_shown)
     + reports.ignored_columns(batch.ignored_columns)
 }
 

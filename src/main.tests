@@ -38,6 +38,7 @@ test "a first version is placed, written and printed" with scenarios {
       == "Started a split that aims to test on 30% of each label.\nRecords are linked by: plant, visit\n"
     expect output_of("-d s add jan")
       == "Version 1: 5 train, 3 test (37.5%), 0 withdrawn\nNew records: 5 to train, 3 to test\n"
+        + "No new leaks\n"
     expect read_file("s/v1/train.csv") == "id,label\na1,oak\na2,oak\na3,oak\nc1,orchid\nc2,orchid\n"
     expect read_file("s/v1/test.csv") == "id,label\nb1,oak\nb2,oak\nd1,orchid\n"
     expect read_file("s/v1/withdrawn.csv") == "id,label\n"
@@ -51,6 +52,17 @@ test "a later version withdraws records, and the earlier one stays as it was" wi
     expect output_of("list 2 withdrawn") == "id,label\nb1,oak\nb2,oak\n"
     expect output_of("list 2 test") == "id,label\nd1,orchid\nf1,oak\n"
     expect output_of("list 1 test") == "id,label\nb1,oak\nb2,oak\nd1,orchid\n"
+  })
+}
+
+test "new leaks are printed and written" with scenarios {
+  with_january(() => {
+    first = "b1 -[visit=v2]- e1 -[plant=p2]- a3"
+    second = "b2 -[plant=p3]- {first}"
+    expect output_of("add feb")
+      .contains("New leaks: 2 test records withdrawn\n  {first}\n  {second}\n")
+    expect read_file("split/v2/leaks.csv")
+      == "id,label,training_id,chain\nb1,oak,a3,{first}\nb2,oak,a3,{second}\n"
   })
 }
 

@@ -2,6 +2,7 @@
 import printf
 import ./dataset { Change }
 import ./divide { Divide, Standing }
+import ./leaks { Leak }
 
 // Ids and labels come from files, so they mustn't be able to drive the terminal.
 pub fn printable(text: Str) -> Text { printf.replace_control_chars(text) }
@@ -27,4 +28,14 @@ pub fn arrivals(change: Change) -> Text {
 pub fn ignored_columns(names: [Text]) -> Text {
   if names.is_empty() { return "" }
   "Columns that don't link records: {printable(names.join(", "))}\n"
+}
+
+// Shows at most `limit` of them.
+pub fn new_leaks(found: [Leak], limit: Size) -> Text {
+  if found.is_empty() { return "No new leaks\n" }
+
+  var text = "New leaks: {found.size.with_noun("test record", "test records")} withdrawn\n"
+  for leak in found.first_items(limit) { text.add("  {printable(leak.chain)}\n") }
+  if found.size > limit { text.add("  and {found.size - limit} more, in leaks.csv\n") }
+  text
 }

@@ -2,6 +2,7 @@
 // folders v1, v2 and so on are copies for other programs to read.
 import io
 import ./divide { Divide, Standing }
+import ./leaks { Leak }
 import ./ledger { Ledger }
 import ./lists
 
@@ -33,10 +34,12 @@ pub fn load(folder: Path) -> Ledger {
 
 pub fn save(folder: Path, ledger: Ledger) { io.save(ledger_path(folder), ledger.encode()) }
 
-pub fn write_version(folder: Path, version: Int, divide: Divide) {
+pub fn write_version(folder: Path, version: Int, divide: Divide, found: [Leak]) {
   target = version_path(folder, version)
   io.make_folders(target)
   for standing in Standing.all {
     io.save("{target}/{standing.name}.csv", lists.render(divide, standing))
   }
+
+  io.save("{target}/leaks.csv", leaks.render(found))
 }
