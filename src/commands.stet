@@ -1,7 +1,7 @@
 // The commands. Each returns what it has to print.
 import io
 import ./descriptions
-import ./divide { Standing }
+import ./divide { Divide, Standing }
 import ./intake
 import ./leaks
 import ./ledger { Ledger }
@@ -20,22 +20,43 @@ pub fn init(folder: Path, link_columns: [Text], test_percent: Percent) -> Text {
 }
 
 pub fn add(folder: Path, file: Path) -> Text {
+  // The ledger that's saved has every version of the one that was read, and one more.
+  claim before store.save(_, now) {
+    last store.load returned was
+      and was.changes.is_prefix_of(now.changes)
+      and now.changes.size == was.changes.size + 1
+  }
+
   text = io.read_text(file)
   _lock = store.lock(folder)
   var ledger = store.load(folder)
+  store.check_not_behind(folder, ledger.latest())
   batch = descriptions.parse(text, ledger.link_columns)
   before = ledger.divide_at(ledger.latest())
   change = intake.plan(before.dataset, batch.rows, ledger.test_percent)
-  if change.is_empty() { return "Nothing is new, so no version was made.\n" }
+  repairs = finish_latest(folder, ledger, before)
+  if change.is_empty() { return repairs + "Nothing is new, so no version was made.\n" }
 
   after = ledger.append(change)
   found = leaks.find(before, after)
   store.save(folder, ledger)
-  store.write_version(folder, ledger.latest(), after, found)
-  "Version {ledger.latest()}: {reports.totals(after)}"
+  store.write_files(folder, ledger.latest(), after, found)
+  repairs
+    + "Version {ledger.latest()}: {reports.totals(after)}"
     + reports.arrivals(change)
     + reports.new_leaks(found, leaks_shown)
     + reports.ignored_columns(batch.ignored_columns)
+}
+
+// A run that stopped after it saved the ledger hasn't written its files, or reported its leaks.
+fn finish_latest(folder: Path, ledger: Ledger, latest: Divide) -> Text {
+  version = ledger.latest()
+  store.sync(folder, version)
+  if version == 0 or store.has_files(folder, version) { return "" }
+
+  found = leaks.find(ledger.divide_at(version - 1), latest)
+  store.write_files(folder, version, latest, found)
+  "Wrote the missing files of version {version}\n" + reports.new_leaks(found, leaks_shown)
 }
 
 pub fn list(folder: Path, version: Int, standing: Standing) -> Text {

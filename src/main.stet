@@ -10,6 +10,9 @@ import ./ledger
 import ./placement { Percent }
 import ./store
 
+// Only `add` replaces the ledger, and its claim says how.
+claim never uses store.save except [commands.add]
+
 // Assigns a growing dataset's records to training and test sets, permanently.
 data Options {
   dir: cli.File?,  // the split's folder, which is ./split if this isn't given
@@ -58,6 +61,10 @@ fn main() -> u8 {
       ledger.Problem(:damaged(reason)) => "the ledger is damaged: {reason}"
       store.Problem(:no_split) => "there's no split in {folder.display()}: start one with `init`"
       store.Problem(:already_started) => "there's already a split in {folder.display()}"
+      store.Problem(:ledger_is_behind(version)) =>
+        "the ledger is older than the folder v{version} beside it: restore the newest ledger.json"
+      store.Problem(:files_not_written(version, cause)) =>
+        "version {version} is made, but its files aren't written until `add` is run again: {cause}"
     })
   }
 

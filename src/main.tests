@@ -1,5 +1,8 @@
 // These tests run the real main on a simulated machine.
-import server/scenarios { CommandResult, read_file, run_command, start_command, write_file }
+import server/scenarios {
+  CommandResult, check_all_or_nothing, check_concurrent, main_host, read_file, run_command,
+  start_command, write_file,
+}
 
 const header = "id,label,plant,visit\n"
 
@@ -113,5 +116,64 @@ test "a reader that goes away ends the tool with 141" with scenarios {
     process = start_command("list 1 train")
     process.close_output()
     expect process.wait_for_exit(1m) == 141
+  })
+}
+
+const reads: List<Text> = [
+  "list 1 test", "list 2 train", "list 2 test", "list 3 train", "list 3 test",
+]
+
+test "whatever fails, a version is made whole or not at all" with scenarios {
+  set_time_limit(120s)
+  with_january(() => check_all_or_nothing("add feb", reads: reads))
+}
+
+test "whatever fails, a split is started or not" with scenarios {
+  with_tool(() => check_all_or_nothing("init --link plant", reads: ["list 1 test"]))
+}
+
+test "two commands at once act as if one ran after the other" with scenarios {
+  set_time_limit(120s)
+  (first, second) = each(
+    ("add feb", "add feb"),
+    ("add feb", "add march"),
+    ("add feb", "list 2 test"),
+    ("list 2 test", "add feb"),
+    ("-d new init --link plant", "-d new init --link visit"),
+  )
+  with_january(() => {
+    write_file("march", header + "h1,oak,p6,v1\n")
+    check_concurrent(first, second)
+  })
+}
+
+test "the next add writes a version's missing files, and reports its leaks" with scenarios {
+  with_january(() => {
+    _ = output_of("add feb")
+    written = read_file("split/v2/leaks.csv")
+    main_host().edit_disk(disk => _ = disk.files.swap_remove("split/v2/leaks.csv"))
+    expect output_of("add feb").starts_with("Wrote the missing files of version 2\nNew leaks: 2")
+    expect read_file("split/v2/leaks.csv") == written
+  })
+}
+
+test "a ledger that has forgotten a version isn't added to" with scenarios {
+  with_january(() => {
+    backup = read_file("split/ledger.json") else panic("January is saved")
+    _ = output_of("add feb")
+    write_file("split/ledger.json", backup)
+    expect run_command("add feb")
+      == refusal("the ledger is older than the folder v2 beside it: restore the newest ledger.json")
+  })
+}
+
+test "a damaged ledger is neither read nor replaced" with scenarios {
+  with_january(() => {
+    saved = read_file("split/ledger.json") else panic("January is saved")
+    edited = saved.replace(`"side":"train"`, `"side":"test"`)
+    write_file("split/ledger.json", edited)
+    expect run_command(each("add feb", "list 1 test"))
+      == refusal("the ledger is damaged: the lists of version 1 don't match their checksum")
+    expect read_file("split/ledger.json") == edited
   })
 }

@@ -6,7 +6,11 @@ import ./leaks { Leak }
 import ./ledger { Ledger }
 import ./lists
 
-pub type Problem = no_split | already_started
+pub type Problem =
+  | no_split
+  | already_started
+  | ledger_is_behind(version: Int)
+  | files_not_written(version: Int, cause: io.Error)
 
 fn ledger_path(folder: Path) -> Path { "{folder}/ledger.json" }
 
@@ -34,12 +38,38 @@ pub fn load(folder: Path) -> Ledger {
 
 pub fn save(folder: Path, ledger: Ledger) { io.save(ledger_path(folder), ledger.encode()) }
 
-pub fn write_version(folder: Path, version: Int, divide: Divide, found: [Leak]) {
-  target = version_path(folder, version)
-  io.make_folders(target)
-  for standing in Standing.all {
-    io.save("{target}/{standing.name}.csv", lists.render(divide, standing))
+// If the ledger was put back from an older copy, it has forgotten what later versions trained on.
+pub fn check_not_behind(folder: Path, latest: Int) {
+  for name in io.list_names(folder) {
+    if name.strip_prefix("v")?.to_int() is some(version) and version > latest {
+      fail Problem.ledger_is_behind(version)
+    }
   }
+}
 
-  io.save("{target}/leaks.csv", leaks.render(found))
+// A run that was killed may have left its last renames in memory only. Nothing may be built on
+// them, or called done, until they'd survive a power cut.
+pub fn sync(folder: Path, version: Int) {
+  io.sync(folder)
+  if io.exists(version_path(folder, version)) { io.sync(version_path(folder, version)) }
+}
+
+pub fn has_files(folder: Path, version: Int) -> Bool {
+  target = version_path(folder, version)
+  Standing.all.all(standing => io.exists("{target}/{standing.name}.csv"))
+    and io.exists("{target}/leaks.csv")
+}
+
+pub fn write_files(folder: Path, version: Int, divide: Divide, found: [Leak]) {
+  target = version_path(folder, version)
+  {
+    io.make_folders(target)
+    for standing in Standing.all {
+      io.save("{target}/{standing.name}.csv", lists.render(divide, standing))
+    }
+
+    io.save("{target}/leaks.csv", leaks.render(found))
+  } catch cause {
+    fail Problem.files_not_written(version, cause)
+  }
 }
