@@ -15,8 +15,7 @@ const leaks_shown = 10
 pub fn init(folder: Path, link_columns: [Text], test_percent: Percent) -> Text {
   columns = Set.of(link_columns.map(column => descriptions.normalized(column))).keys()
   store.create(folder, Ledger.new(test_percent, columns))
-  "Started a split that aims to test on {test_percent}% of each label.\n"
-    + "Records are linked by: {reports.printable(columns.join(", "))}\n"
+  "Started a split\n" + reports.settings(test_percent, columns)
 }
 
 pub fn add(folder: Path, file: Path) -> Text {
@@ -44,6 +43,7 @@ pub fn add(folder: Path, file: Path) -> Text {
   repairs
     + "Version {ledger.latest()}: {reports.totals(after)}"
     + reports.arrivals(change)
+    + reports.coverage(after)
     + reports.new_leaks(found, leaks_shown)
     + reports.ignored_columns(batch.ignored_columns)
 }
@@ -61,4 +61,19 @@ fn finish_latest(folder: Path, ledger: Ledger, latest: Divide) -> Text {
 
 pub fn list(folder: Path, version: Int, standing: Standing) -> Text {
   lists.render(store.load(folder).divide_at(version), standing)
+}
+
+pub fn status(folder: Path, wanted: Int?) -> Text {
+  ledger = store.load(folder)
+  version = wanted else ledger.latest()
+  settings = reports.settings(ledger.test_percent, ledger.link_columns)
+  if version == 0 { return "No versions yet\n" + settings }
+
+  divide = ledger.divide_at(version)
+  "Version {version} of {ledger.latest()}: {reports.totals(divide)}"
+    + "Checksum: {lists.checksum(divide)}\n"
+    + settings
+    + reports.coverage(divide)
+    + "\n"
+    + reports.label_table(divide)
 }

@@ -20,9 +20,10 @@ data Options {
 }
 
 type Command =
-  | init(Init)                              // start a split
-  | add(file: cli.File)                     // make a version from a CSV file of records
+  | init(Init)  // start a split
+  | add(file: cli.File)  // make a version from a CSV file of records
   | list(version: Version, list: Standing)  // print a version's train, test or withdrawn list
+  | status(version: Version?)  // count each label's records, at the latest version by default
 
 data Init {
   link: List<Column>,          // link the records that have the same value here (may be repeated)
@@ -42,6 +43,7 @@ fn run(folder: Path, command: Command) -> Text {
     :init(init) => commands.init(folder, init.link, init.test_percent)
     :add(file) => commands.add(folder, file.path())
     :list(version, standing) => commands.list(folder, version, standing)
+    :status(version) => commands.status(folder, version)
   }
 }
 

@@ -38,10 +38,10 @@ fn refusal(message: Str) -> CommandResult {
 test "a first version is placed, written and printed" with scenarios {
   with_tool(() => {
     expect output_of("-d s init --link Plant --link visit --test-percent 30")
-      == "Started a split that aims to test on 30% of each label.\nRecords are linked by: plant, visit\n"
+      == "Started a split\nAims to test on 30% of each label\nRecords are linked by: plant, visit\n"
     expect output_of("-d s add jan")
       == "Version 1: 5 train, 3 test (37.5%), 0 withdrawn\nNew records: 5 to train, 3 to test\n"
-        + "No new leaks\n"
+        + "Labels: 2, with 0 missing from test and 0 from train\nNo new leaks\n"
     expect read_file("s/v1/train.csv") == "id,label\na1,oak\na2,oak\na3,oak\nc1,orchid\nc2,orchid\n"
     expect read_file("s/v1/test.csv") == "id,label\nb1,oak\nb2,oak\nd1,orchid\n"
     expect read_file("s/v1/withdrawn.csv") == "id,label\n"
@@ -66,6 +66,25 @@ test "new leaks are printed and written" with scenarios {
       .contains("New leaks: 2 test records withdrawn\n  {first}\n  {second}\n")
     expect read_file("split/v2/leaks.csv")
       == "id,label,training_id,chain\nb1,oak,a3,{first}\nb2,oak,a3,{second}\n"
+  })
+}
+
+test "status counts each label's records, rarest first" with scenarios {
+  with_january(() => {
+    first = output_of("status")
+    _ = output_of("add feb")
+    expect output_of("status 1") == first.replace("1 of 1", "1 of 2")
+
+    lines = output_of("status").lines().map(line => "{line}")
+    expect lines[0] == "Version 2 of 2: 7 train, 2 test (22.2%), 2 withdrawn"
+    expect lines[4..] == [
+      "Labels: 3, with 1 missing from test and 0 from train",
+      "",
+      "label   train  test  withdrawn",
+      "fern        1     0          0",
+      "orchid      2     1          0",
+      "oak         4     1          2",
+    ]
   })
 }
 
@@ -129,7 +148,7 @@ test "whatever fails, a version is made whole or not at all" with scenarios {
 }
 
 test "whatever fails, a split is started or not" with scenarios {
-  with_tool(() => check_all_or_nothing("init --link plant", reads: ["list 1 test"]))
+  with_tool(() => check_all_or_nothing("init --link plant", reads: ["status"]))
 }
 
 test "two commands at once act as if one ran after the other" with scenarios {

@@ -1,5 +1,6 @@
 // What the commands tell the user.
 import printf
+import unicode
 import ./dataset { Change }
 import ./divide { Divide, Standing }
 import ./leaks { Leak }
@@ -38,4 +39,45 @@ pub fn new_leaks(found: [Leak], limit: Size) -> Text {
   for leak in found.first_items(limit) { text.add("  {printable(leak.chain)}\n") }
   if found.size > limit { text.add("  and {found.size - limit} more, in leaks.csv\n") }
   text
+}
+
+data Counts { train: Int = 0, test: Int = 0, withdrawn: Int = 0 }
+
+fn count_labels(divide: Divide) -> Map<Text, Counts> {
+  var by_label = Map<Text, Counts>()
+  for number, record in divide.dataset.records {
+    edit counts = by_label.get_or_insert(record.label, Counts {})
+    match divide.standings[number] {
+      :train => counts.train += 1
+      :test => counts.test += 1
+      :withdrawn => counts.withdrawn += 1
+    }
+  }
+
+  by_label
+}
+
+// Says how many labels are missing from either side.
+pub fn coverage(divide: Divide) -> Text {
+  by_label = count_labels(divide)
+  untested = by_label.count((_, counts) => counts.test == 0)
+  untrained = by_label.count((_, counts) => counts.train == 0)
+  "Labels: {by_label.size}, with {untested} missing from test and {untrained} from train\n"
+}
+
+// Has a row for each label, rarest first.
+pub fn label_table(divide: Divide) -> Text {
+  by_label = count_labels(divide).entry_list()
+  var rows: List<List<Text>> = [["label", "train", "test", "withdrawn"]]
+  for entry in by_label.sorted_by(each => (each.value.train + each.value.test, each.key[..])) {
+    counts = entry.value
+    rows.push([entry.key, "{counts.train}", "{counts.test}", "{counts.withdrawn}"])
+  }
+
+  unicode.format_table(rows, [:left, :right, :right, :right])
+}
+
+pub fn settings(test_percent: Int, link_columns: [Text]) -> Text {
+  "Aims to test on {test_percent}% of each label\n"
+    + "Records are linked by: {printable(link_columns.join(", "))}\n"
 }

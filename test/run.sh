@@ -28,5 +28,8 @@ expect_text out 'Version 1: 2 train, 1 test'
 expect_exit 0 "$PROGRAM" list 1 test
 diff split/v1/test.csv out
 
+expect_exit 0 "$PROGRAM" status
+expect_text out "Checksum: $(cd split/v1 && cat train.csv test.csv withdrawn.csv | sha256sum | cut -c1-64)"
+
 expect_exit 0 "$PROGRAM" --help
 expect_text out usage
