@@ -1,5 +1,6 @@
 // The commands. Each returns what it has to print.
 import io
+import ./comparison
 import ./descriptions
 import ./divide { Divide, Standing }
 import ./intake
@@ -11,6 +12,8 @@ import ./reports
 import ./store
 
 const leaks_shown = 10
+
+pub data AsOfTooEarly {}
 
 pub fn init(folder: Path, link_columns: [Text], test_percent: Percent) -> Text {
   columns = Set.of(link_columns.map(column => descriptions.normalized(column))).keys()
@@ -76,4 +79,16 @@ pub fn status(folder: Path, wanted: Int?) -> Text {
     + reports.coverage(divide)
     + "\n"
     + reports.label_table(divide)
+}
+
+// The list goes to standard output, so the summary goes to standard error.
+pub fn compare(folder: Path, a: Int, b: Int, as_of: Int?) -> Text {
+  ledger = store.load(folder)
+  later = max(a, b)
+  known = as_of else max(later, ledger.latest())
+  if known < later { fail AsOfTooEarly {} }
+
+  found = comparison.compare(ledger, min(a, b), later, known)
+  io.print_error("As of version {known}\n" + reports.comparison_summary(found).trim_end())
+  lists.render_records(found.known, found.fair)
 }

@@ -67,3 +67,13 @@ pub fn Dataset.after(changes: [Change]) -> Dataset {
 
   Dataset { records, tags, numbers }
 }
+
+// A later version has every record of an earlier one, with the same number, id and side.
+pub proof fn assignments_are_permanent(changes: [Change], earlier: Int, later: Int) {
+  require 0 <= earlier <= later <= changes.size
+
+  claim if Dataset.after(changes[..earlier]) returns was
+      and Dataset.after(changes[..later]) returns now {
+    keeps_assignments(was.records, now.records)
+  }
+}

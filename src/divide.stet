@@ -12,7 +12,7 @@ pub spec fn is_exposed(dataset: Dataset, number: Int, count: Int) -> Bool {
   }
 }
 
-fn find_exposed(dataset: Dataset, count: Size) -> List<Bool> {
+pub fn find_exposed(dataset: Dataset, count: Size) -> List<Bool> {
   require count <= dataset.records.size
 
   claim result.size == dataset.records.size

@@ -5,9 +5,13 @@ import sha256
 import ./divide { Divide, Standing }
 
 pub fn render(divide: Divide, standing: Standing) -> Text {
+  render_records(divide, divide.list(standing))
+}
+
+pub fn render_records(divide: Divide, numbers: [Size]) -> Text {
   var writer = csv.Writer.for_programs(',', line_ending: :lf)
   writer.write_row(["id", "label"])
-  for number in divide.list(standing) {
+  for number in numbers {
     record = divide.dataset.records[number]
     writer.write_row([record.id, record.label])
   }

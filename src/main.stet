@@ -24,11 +24,17 @@ type Command =
   | add(file: cli.File)  // make a version from a CSV file of records
   | list(version: Version, list: Standing)  // print a version's train, test or withdrawn list
   | status(version: Version?)  // count each label's records, at the latest version by default
+  // print the test records that are fair to both
+  | compare(first: Version, second: Version, Compare)
 
 data Init {
   link: List<Column>,          // link the records that have the same value here (may be repeated)
   test_percent: Percent = 20,  // how much of each label to test on
 } where not link.is_empty(), "name at least one column with --link"
+
+data Compare {
+  as_of: Version?,  // use only what was known at this version
+}
 
 type Version = Int where it >= 1
 type Column = Text where is_link_column(it), "has to name a column other than id and label"
@@ -37,6 +43,7 @@ fn is_link_column(name: Str) -> Bool { descriptions.normalized(name) is not ("" 
 
 Options is cli.Cli { dir as "-d --dir FOLDER", command as "COMMAND" }
 Init is cli.Cli { link as "--link COLUMN" }
+Compare is cli.Cli { as_of as "--as-of VERSION" }
 
 fn run(folder: Path, command: Command) -> Text {
   match command {
@@ -44,6 +51,7 @@ fn run(folder: Path, command: Command) -> Text {
     :add(file) => commands.add(folder, file.path())
     :list(version, standing) => commands.list(folder, version, standing)
     :status(version) => commands.status(folder, version)
+    :compare(first, second, compare) => commands.compare(folder, first, second, compare.as_of)
   }
 }
 
@@ -55,6 +63,7 @@ fn main() -> u8 {
   output = run(folder, options.command) catch e {
     return report_error(match e {
       io.Error(error) => "{error}"
+      commands.AsOfTooEarly(_) => "--as-of can't be before either of the versions"
       descriptions.Problem(problem) => problem.message()
       intake.LabelConflict(row) =>
         "line {row.line}: {row.id} is labeled '{row.label}', but was '{row.other_label}'"

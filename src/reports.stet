@@ -1,6 +1,7 @@
 // What the commands tell the user.
 import printf
 import unicode
+import ./comparison { Comparison }
 import ./dataset { Change }
 import ./divide { Divide, Standing }
 import ./leaks { Leak }
@@ -80,4 +81,15 @@ pub fn label_table(divide: Divide) -> Text {
 pub fn settings(test_percent: Int, link_columns: [Text]) -> Text {
   "Aims to test on {test_percent}% of each label\n"
     + "Records are linked by: {printable(link_columns.join(", "))}\n"
+}
+
+pub fn comparison_summary(found: Comparison) -> Text {
+  var text = "Fair to compare on: {found.fair.size}\n"
+    + "Left out as on only one test list: {found.unshared}\n"
+    + "Left out as since linked to their training: {found.leaked}\n"
+  if found.new_labels > 0 {
+    text.add("Included, with a label that only one was trained on: {found.new_labels}\n")
+  }
+
+  text
 }
