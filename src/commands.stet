@@ -1,4 +1,5 @@
 // The commands. Each returns what it has to print.
+import cli
 import io
 import ./comparison
 import ./descriptions
@@ -21,7 +22,15 @@ pub fn init(folder: Path, link_columns: [Text], test_percent: Percent) -> Text {
   "Started a split\n" + reports.settings(test_percent, columns)
 }
 
-pub fn add(folder: Path, file: Path) -> Text {
+pub data AddOptions {
+  dry_run: Bool,  // show what would happen, and save nothing
+}
+
+pub AddOptions is cli.Cli
+
+pub fn add(folder: Path, file: Path, options: AddOptions) -> Text {
+  claim if options.dry_run { io.save never called and io.make_folders never called }
+
   // The ledger that's saved has every version of the one that was read, and one more.
   claim before store.save(_, now) {
     last store.load returned was
@@ -36,19 +45,24 @@ pub fn add(folder: Path, file: Path) -> Text {
   batch = descriptions.parse(text, ledger.link_columns)
   before = ledger.divide_at(ledger.latest())
   change = intake.plan(before.dataset, batch.rows, ledger.test_percent)
-  repairs = finish_latest(folder, ledger, before)
+  repairs = if options.dry_run { "" } else { finish_latest(folder, ledger, before) }
   if change.is_empty() { return repairs + "Nothing is new, so no version was made.\n" }
 
   after = ledger.append(change)
   found = leaks.find(before, after)
-  store.save(folder, ledger)
-  store.write_files(folder, ledger.latest(), after, found)
-  repairs
-    + "Version {ledger.latest()}: {reports.totals(after)}"
-    + reports.arrivals(change)
-    + reports.coverage(after)
-    + reports.new_leaks(found, leaks_shown)
-    + reports.ignored_columns(batch.ignored_columns)
+  if not options.dry_run {
+    store.save(folder, ledger)
+    store.write_files(folder, ledger.latest(), after, found)
+  }
+
+  var report = repairs
+  report.add("Version {ledger.latest()}: {reports.totals(after)}")
+  report.add(reports.arrivals(change))
+  report.add(reports.coverage(after))
+  report.add(reports.new_leaks(found, if options.dry_run { found.size } else { leaks_shown }))
+  report.add(reports.ignored_columns(batch.ignored_columns))
+  if options.dry_run { report.add("This was a dry run, so nothing was saved.\n") }
+  report
 }
 
 // A run that stopped after it saved the ledger hasn't written its files, or reported its leaks.

@@ -21,7 +21,7 @@ data Options {
 
 type Command =
   | init(Init)  // start a split
-  | add(file: cli.File)  // make a version from a CSV file of records
+  | add(file: cli.File, commands.AddOptions)  // make a version from a CSV file of records
   | list(version: Version, list: Standing)  // print a version's train, test or withdrawn list
   | status(version: Version?)  // count each label's records, at the latest version by default
   // print the test records that are fair to both
@@ -48,7 +48,7 @@ Compare is cli.Cli { as_of as "--as-of VERSION" }
 fn run(folder: Path, command: Command) -> Text {
   match command {
     :init(init) => commands.init(folder, init.link, init.test_percent)
-    :add(file) => commands.add(folder, file.path())
+    :add(file, options) => commands.add(folder, file.path(), options)
     :list(version, standing) => commands.list(folder, version, standing)
     :status(version) => commands.status(folder, version)
     :compare(first, second, compare) => commands.compare(folder, first, second, compare.as_of)

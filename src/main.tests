@@ -136,6 +136,15 @@ test "a label that only one version was trained on is pointed out" with scenario
   })
 }
 
+test "a dry run says what the real one will, and saves nothing" with scenarios {
+  with_january(() => {
+    preview = output_of("add feb --dry-run")
+    expect output_of("status").starts_with("Version 1 of 1")
+    expect read_file("split/v2/train.csv") is none
+    expect preview == output_of("add feb") + "This was a dry run, so nothing was saved.\n"
+  })
+}
+
 test "adding a file again makes no version" with scenarios {
   with_january(() => {
     expect output_of("add jan") == "Nothing is new, so no version was made.\n"
