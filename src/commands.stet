@@ -24,6 +24,7 @@ pub fn init(folder: Path, link_columns: [Text], test_percent: Percent) -> Text {
 
 pub data AddOptions {
   dry_run: Bool,  // show what would happen, and save nothing
+  relabel: Bool,  // accept corrections to the labels of known records
 }
 
 pub AddOptions is cli.Cli
@@ -44,7 +45,8 @@ pub fn add(folder: Path, file: Path, options: AddOptions) -> Text {
   store.check_not_behind(folder, ledger.latest())
   batch = descriptions.parse(text, ledger.link_columns)
   before = ledger.divide_at(ledger.latest())
-  change = intake.plan(before.dataset, batch.rows, ledger.test_percent)
+  policy = intake.Policy { test_percent: ledger.test_percent, may_relabel: options.relabel }
+  change = intake.plan(before.dataset, batch.rows, policy)
   repairs = if options.dry_run { "" } else { finish_latest(folder, ledger, before) }
   if change.is_empty() { return repairs + "Nothing is new, so no version was made.\n" }
 
@@ -57,7 +59,7 @@ pub fn add(folder: Path, file: Path, options: AddOptions) -> Text {
 
   var report = repairs
   report.add("Version {ledger.latest()}: {reports.totals(after)}")
-  report.add(reports.arrivals(change))
+  report.add(reports.news(change, before))
   report.add(reports.coverage(after))
   report.add(reports.new_leaks(found, if options.dry_run { found.size } else { leaks_shown }))
   report.add(reports.ignored_columns(batch.ignored_columns))

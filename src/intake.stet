@@ -1,31 +1,54 @@
 // Works out the change that a batch of descriptions makes to the dataset.
-import ./dataset { Change, Dataset, Record }
+import ./dataset { Change, Correction, Dataset, Record }
 import ./descriptions { Description }
 import ./links { Tag, find_groups }
 import ./placement { Group, Percent, Tally }
 
-// A row gives a record another label than it has, in the dataset or in an earlier row.
-pub data LabelConflict { line: Size, id: Text, label: Text, other_label: Text }
+pub type Problem =
+  | two_labels(row: Description, other_label: Text)
+  | changed_label(row: Description, old_label: Text)
+
+pub fn Problem.message(self) -> Text {
+  match self {
+    :two_labels(row, other_label) =>
+      "line {row.line}: {row.id} is labeled '{row.label}' here, and '{other_label}' above"
+    :changed_label(row, old_label) =>
+      "line {row.line}: {row.id} is labeled '{row.label}', but was '{old_label}'; "
+        + "if that's a correction, use --relabel"
+  }
+}
+
+pub data Policy {
+  test_percent: Percent,
+  // A changed label may mean that an id was reused for another picture, so it has to be asked for.
+  may_relabel: Bool = false,
+}
 
 // The result doesn't depend on the order of the rows, and is empty if they say nothing new.
-pub fn plan(known: Dataset, rows: [Description], test_percent: Percent) -> Change {
-  var change = find_news(known, rows)
-  place_arrivals(known, edit change, test_percent)
+pub fn plan(known: Dataset, rows: [Description], policy: Policy) -> Change {
+  var change = find_news(known, rows, policy.may_relabel)
+  place_arrivals(known, edit change, policy.test_percent)
   change
 }
 
-// Returns the new records and tags. The records are all in training until they've been placed.
-fn find_news(known: Dataset, rows: [Description]) -> Change {
+// Returns the new records, tags and labels. The records are in training until they've been placed.
+fn find_news(known: Dataset, rows: [Description], may_relabel: Bool) -> Change {
   var change = Change {}, seen_tags = Set.of(known.tags)
   for same_id in rows.sorted_by(row => row.id[..]).chunks_by(row => row.id[..]) {
     first = same_id[0]
-    for row in same_id { check_label(row, first.label) }
+    for row in same_id {
+      if row.label != first.label { fail Problem.two_labels(row, first.label) }
+    }
 
     number = known.numbers.get(first.id) else known.records.size + change.arrivals.size
-    if number < known.records.size {
-      check_label(first, known.records[number].label)
-    } else {
+    if number >= known.records.size {
       change.arrivals.push(Record { id: first.id, label: first.label, side: :train })
+    } else if first.label != known.records[number].label {
+      if not may_relabel {
+        fail Problem.changed_label(first, known.records[number].label)
+      }
+
+      change.corrections.push(Correction { record: number, label: first.label })
     }
 
     for (column, value) in same_id.flat_map(row => row.links).sorted() {
@@ -35,12 +58,6 @@ fn find_news(known: Dataset, rows: [Description]) -> Change {
   }
 
   change
-}
-
-fn check_label(row: Description, other_label: Str) {
-  if row.label != other_label {
-    fail LabelConflict { line: row.line, id: row.id, label: row.label, other_label }
-  }
 }
 
 // An arrival that's linked to training joins it, and one that's linked only to test records joins
@@ -53,11 +70,14 @@ fn place_arrivals(known: Dataset, edit change: Change, test_percent: Percent) {
     if record.side == :train { has_training[groups[number]] = true }
   }
 
+  var labels = known.records.map(record => record.label[..])
+  for correction in change.corrections { labels[correction.record] = correction.label[..] }
+
   var settled = Map<Text, Tally>()
   for number, record in known.records {
     is_withdrawn = record.side == :test and has_training[groups[number]]
     if not is_withdrawn {
-      settled.get_or_insert(record.label, Tally {}).add(record.side, 1)
+      settled.get_or_insert(labels[number], Tally {}).add(record.side, 1)
     }
   }
 

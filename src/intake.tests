@@ -18,7 +18,7 @@ fn two_oaks() -> Dataset {
 }
 
 fn placed(text: Str) -> Text {
-  change = plan(two_oaks(), rows(text), 20)
+  change = plan(two_oaks(), rows(text), Policy { test_percent: 20 })
   change.arrivals.map(record => "{record.id}={record.side.name}").join(" ")
 }
 
@@ -36,25 +36,33 @@ test "a new group replaces the test records that the same batch withdraws" {
 }
 
 test "rows that say nothing new change nothing" {
-  expect plan(two_oaks(), rows("b,oak,,V\na,oak,,\nb,oak,,v"), 20).is_empty()
+  expect plan(two_oaks(), rows("b,oak,,V\na,oak,,\nb,oak,,v"), Policy { test_percent: 20 })
+    .is_empty()
 }
 
 test "a record that's described again gains links, and loses none" {
-  change = plan(two_oaks(), rows("b,oak,r,\nb,oak,q,"), 20)
+  change = plan(two_oaks(), rows("b,oak,r,\nb,oak,q,"), Policy { test_percent: 20 })
   expect change.arrivals.is_empty()
   expect change.tags.map(tag => "{tag.record} {tag.column} {tag.value}")
     == ["1 plant q", "1 plant r"]
 }
 
 test "a record can't have two labels" {
-  expect placed("a,elm,,") fails LabelConflict { line: 2, id: "a", other_label: "oak", .. }
-  expect placed("c,elm,,\nc,ash,,") fails LabelConflict { line: 3, other_label: "elm", .. }
+  expect placed("a,elm,,") fails :changed_label(Description { line: 2, id: "a", .. }, "oak")
+  expect placed("c,elm,,\nc,ash,,") fails :two_labels(Description { line: 3, .. }, "elm")
+}
+
+test "new groups are placed by the corrected labels" {
+  policy = Policy { test_percent: 20, may_relabel: true }
+  change = plan(two_oaks(), rows("b,elm,,\nc,oak,q,"), policy)
+  expect change.corrections == [Correction { record: 1, label: "elm" }]
+  expect change.arrivals == [Record { id: "c", label: "oak", side: :test }]
 }
 
 type Few = Int where 0 <= it <= 7
 
 test "the order of the rows doesn't matter" (drawn: List<(Few, Few, Few)>) {
   lines = drawn.map(((id, plant, visit)) => "r{id},l{id % 2},p{id + plant},v{id * visit}")
-  forward = plan(two_oaks(), rows(lines.join("\n")), 30)
-  expect forward == plan(two_oaks(), rows(lines.reversed().join("\n")), 30)
+  forward = plan(two_oaks(), rows(lines.join("\n")), Policy { test_percent: 30 })
+  expect forward == plan(two_oaks(), rows(lines.reversed().join("\n")), Policy { test_percent: 30 })
 }

@@ -65,8 +65,7 @@ fn main() -> u8 {
       io.Error(error) => "{error}"
       commands.AsOfTooEarly(_) => "--as-of can't be before either of the versions"
       descriptions.Problem(problem) => problem.message()
-      intake.LabelConflict(row) =>
-        "line {row.line}: {row.id} is labeled '{row.label}', but was '{row.other_label}'"
+      intake.Problem(problem) => problem.message()
       ledger.Problem(:no_such_version(version, latest)) =>
         "there's no version {version}: the split has {latest.with_noun("version", "versions")}"
       ledger.Problem(:damaged(reason)) => "the ledger is damaged: {reason}"

@@ -145,6 +145,16 @@ test "a dry run says what the real one will, and saves nothing" with scenarios {
   })
 }
 
+test "a corrected label shows from its version on, and in comparisons" with scenarios {
+  with_january(() => {
+    write_file("fixes", header + "b1,elm,,v8\n")
+    expect output_of("add fixes --relabel").contains("on known records: 1\nLabels corrected: 1\n")
+    expect output_of("list 1 test") == "id,label\nb1,oak\nb2,oak\nd1,orchid\n"
+    expect output_of("list 2 test") == "id,label\nb1,elm\nb2,oak\nd1,orchid\n"
+    expect run_command("compare 1 1").stdout == output_of("list 2 test")
+  })
+}
+
 test "adding a file again makes no version" with scenarios {
   with_january(() => {
     expect output_of("add jan") == "Nothing is new, so no version was made.\n"
@@ -165,7 +175,9 @@ test "what's refused changes nothing" with scenarios {
     write_file("bad", header + "x,oak,p9,\ny,,p9,\n")
     expect run_command("add bad") == refusal("line 3: the label is empty")
     write_file("bad", header + "x,oak,p9,\na1,elm,,\n")
-    expect run_command("add bad") == refusal("line 3: a1 is labeled 'elm', but was 'oak'")
+    expect run_command("add bad") == refusal(
+      "line 3: a1 is labeled 'elm', but was 'oak'; if that's a correction, use --relabel"
+    )
     expect run_command("add none") == refusal(`"none": no such file or folder`)
     expect run_command("init --link plant") == refusal("there's already a split in split")
     expect run_command("-d x add jan") == refusal("there's no split in x: start one with `init`")

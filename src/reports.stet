@@ -22,9 +22,13 @@ pub fn totals(divide: Divide) -> Text {
 
 fn percent(part: Int, whole: Int) -> Text { "{(100.0 * F64(part) / F64(whole)).to_fixed(1)}%" }
 
-pub fn arrivals(change: Change) -> Text {
+pub fn news(change: Change, before: Divide) -> Text {
   tested = change.arrivals.count(record => record.side == :test)
-  "New records: {change.arrivals.size - tested} to train, {tested} to test\n"
+  var text = "New records: {change.arrivals.size - tested} to train, {tested} to test\n"
+  late_tags = change.tags.count(tag => tag.record < before.standings.size)
+  if late_tags > 0 { text.add("New link values on known records: {late_tags}\n") }
+  if not change.corrections.is_empty() { text.add("Labels corrected: {change.corrections.size}\n") }
+  text
 }
 
 pub fn ignored_columns(names: [Text]) -> Text {
