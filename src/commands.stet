@@ -25,6 +25,7 @@ pub fn init(folder: Path, link_columns: [Text], test_percent: Percent) -> Text {
 pub data AddOptions {
   dry_run: Bool,  // show what would happen, and save nothing
   relabel: Bool,  // accept corrections to the labels of known records
+  trained: Bool,  // put them all in training, as earlier models have seen them
 }
 
 pub AddOptions is cli.Cli
@@ -45,7 +46,12 @@ pub fn add(folder: Path, file: Path, options: AddOptions) -> Text {
   store.check_not_behind(folder, ledger.latest())
   batch = descriptions.parse(text, ledger.link_columns)
   before = ledger.divide_at(ledger.latest())
-  policy = intake.Policy { test_percent: ledger.test_percent, may_relabel: options.relabel }
+  policy = intake.Policy {
+    test_percent: ledger.test_percent,
+    may_relabel: options.relabel,
+    is_trained: options.trained,
+  }
+
   change = intake.plan(before.dataset, batch.rows, policy)
   repairs = if options.dry_run { "" } else { finish_latest(folder, ledger, before) }
   if change.is_empty() { return repairs + "Nothing is new, so no version was made.\n" }

@@ -7,6 +7,7 @@ import ./placement { Group, Percent, Tally }
 pub type Problem =
   | two_labels(row: Description, other_label: Text)
   | changed_label(row: Description, old_label: Text)
+  | has_test_records
 
 pub fn Problem.message(self) -> Text {
   match self {
@@ -15,6 +16,7 @@ pub fn Problem.message(self) -> Text {
     :changed_label(row, old_label) =>
       "line {row.line}: {row.id} is labeled '{row.label}', but was '{old_label}'; "
         + "if that's a correction, use --relabel"
+    :has_test_records => "--trained can only be used before the split has test records"
   }
 }
 
@@ -22,12 +24,22 @@ pub data Policy {
   test_percent: Percent,
   // A changed label may mean that an id was reused for another picture, so it has to be asked for.
   may_relabel: Bool = false,
+  is_trained: Bool = false,  // Models from before the split have been trained on the whole batch.
 }
 
 // The result doesn't depend on the order of the rows, and is empty if they say nothing new.
 pub fn plan(known: Dataset, rows: [Description], policy: Policy) -> Change {
+  claim if succeeds and policy.is_trained {
+    every record in result.arrivals { record.side == :train }
+  }
+
+  // Only a link can withdraw a test record, so one in such a batch would stay on the list.
+  if policy.is_trained and known.records.any(record => record.side == :test) {
+    fail Problem.has_test_records
+  }
+
   var change = find_news(known, rows, policy.may_relabel)
-  place_arrivals(known, edit change, policy.test_percent)
+  if not policy.is_trained { place_arrivals(known, edit change, policy.test_percent) }
   change
 }
 

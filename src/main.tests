@@ -155,6 +155,17 @@ test "a corrected label shows from its version on, and in comparisons" with scen
   })
 }
 
+test "what earlier models were trained on stays in training" with scenarios {
+  with_tool(() => {
+    _ = output_of("init --link plant --link visit")
+    expect output_of("add jan --trained").starts_with("Version 1: 8 train, 0 test, 0 withdrawn\n")
+    _ = output_of("add feb")
+    expect output_of("list 2 test") == "id,label\nf1,oak\n"
+    expect run_command("add feb --trained")
+      == refusal("--trained can only be used before the split has test records")
+  })
+}
+
 test "adding a file again makes no version" with scenarios {
   with_january(() => {
     expect output_of("add jan") == "Nothing is new, so no version was made.\n"
