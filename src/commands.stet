@@ -17,18 +17,19 @@ const leaks_shown = 10
 pub data AsOfTooEarly {}
 
 pub fn init(folder: Path, link_columns: [Text], test_percent: Percent) -> Text {
-  columns = Set.of(link_columns.map(column => descriptions.normalized(column))).keys()
-  store.create(folder, Ledger.new(test_percent, columns))
-  "Started a split\n" + reports.settings(test_percent, columns)
+  ledger = Ledger.new(test_percent, link_columns)
+  store.create(folder, ledger)
+  "Started a split\n" + reports.settings(test_percent, ledger.link_columns)
 }
 
 pub data AddOptions {
   dry_run: Bool,  // show what would happen, and save nothing
   relabel: Bool,  // accept corrections to the labels of known records
   trained: Bool,  // put them all in training, as earlier models have seen them
+  link: List<descriptions.LinkColumn>,  // link by this column too, from now on
 }
 
-pub AddOptions is cli.Cli
+pub AddOptions is cli.Cli { link as "--link COLUMN" }
 
 pub fn add(folder: Path, file: Path, options: AddOptions) -> Text {
   claim if options.dry_run { io.save never called and io.make_folders never called }
@@ -44,6 +45,7 @@ pub fn add(folder: Path, file: Path, options: AddOptions) -> Text {
   _lock = store.lock(folder)
   var ledger = store.load(folder)
   store.check_not_behind(folder, ledger.latest())
+  has_new_column = ledger.link_by(options.link)
   batch = descriptions.parse(text, ledger.link_columns)
   before = ledger.divide_at(ledger.latest())
   policy = intake.Policy {
@@ -54,7 +56,9 @@ pub fn add(folder: Path, file: Path, options: AddOptions) -> Text {
 
   change = intake.plan(before.dataset, batch.rows, policy)
   repairs = if options.dry_run { "" } else { finish_latest(folder, ledger, before) }
-  if change.is_empty() { return repairs + "Nothing is new, so no version was made.\n" }
+  if change.is_empty() and not has_new_column {
+    return repairs + "Nothing is new, so no version was made.\n"
+  }
 
   after = ledger.append(change)
   found = leaks.find(before, after)

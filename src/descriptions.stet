@@ -30,6 +30,10 @@ const placeholders: List<Text> = ["na", "n/a", "nan", "null", "none", "unknown",
 // "P12" and " p12" have to match.
 pub fn normalized(text: Str) -> Text { unicode.name_key(text) }
 
+pub type LinkColumn = Text where is_link_column(it), "has to name a column other than id and label"
+
+fn is_link_column(name: Str) -> Bool { normalized(name) is not ("" | "id" | "label") }
+
 pub fn parse(text: Str, link_columns: [Text]) -> Batch {
   read_rows(text, link_columns) catch csv.ParseError(error) { fail Problem.malformed(error) }
 }

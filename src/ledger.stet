@@ -1,6 +1,7 @@
 // The whole history of a split, from which every version is rebuilt. It's only ever added to.
 import json { Json }
 import ./dataset { Change }
+import ./descriptions { normalized }
 import ./divide { Divide, Standing }
 import ./lists
 import ./placement { Percent }
@@ -18,7 +19,16 @@ pub Ledger is Json { is_saved = true }
 pub type Problem = no_such_version(version: Int, latest: Size) | damaged(Text)
 
 pub fn Ledger.new(test_percent: Percent, link_columns: [Text]) -> Ledger {
-  Ledger { test_percent, link_columns }
+  var ledger = Ledger { test_percent, link_columns: [] }
+  _ = ledger.link_by(link_columns)
+  ledger
+}
+
+// Returns whether any of these columns is new. Earlier versions have no tags in it, so they stay.
+pub fn Ledger.link_by(edit self, columns: [Text]) -> Bool {
+  count = @link_columns.size
+  for column in columns { _ = @link_columns.push_unique(normalized(column)) }
+  @link_columns.size > count
 }
 
 pub fn Ledger.decode(saved: [u8]) -> Ledger {

@@ -28,7 +28,8 @@ type Command =
   | compare(first: Version, second: Version, Compare)
 
 data Init {
-  link: List<Column>,          // link the records that have the same value here (may be repeated)
+  // link the records that have the same value here (may be repeated)
+  link: List<descriptions.LinkColumn>,
   test_percent: Percent = 20,  // how much of each label to test on
 } where not link.is_empty(), "name at least one column with --link"
 
@@ -37,9 +38,6 @@ data Compare {
 }
 
 type Version = Int where it >= 1
-type Column = Text where is_link_column(it), "has to name a column other than id and label"
-
-fn is_link_column(name: Str) -> Bool { descriptions.normalized(name) is not ("" | "id" | "label") }
 
 Options is cli.Cli { dir as "-d --dir FOLDER", command as "COMMAND" }
 Init is cli.Cli { link as "--link COLUMN" }

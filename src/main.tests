@@ -166,6 +166,15 @@ test "what earlier models were trained on stays in training" with scenarios {
   })
 }
 
+test "a link column that's added later finds leaks, and is needed from then on" with scenarios {
+  with_january(() => {
+    write_file("hashes", "id,label,plant,visit,hash\nc1,orchid,,,ff00\nd1,orchid,,,FF00\n")
+    expect output_of("add hashes --link hash").contains("\n  d1 -[hash=ff00]- c1\n")
+    expect output_of("list 1 withdrawn") == "id,label\n"
+    expect run_command("add feb") == refusal("there's no column called 'hash'")
+  })
+}
+
 test "adding a file again makes no version" with scenarios {
   with_january(() => {
     expect output_of("add jan") == "Nothing is new, so no version was made.\n"
