@@ -1,0 +1,54 @@
+#!/bin/sh
+# Runs a million records through each command, and then the longest chain of links that 200,000 can
+# make. It runs in an empty folder.
+set -eu
+
+# Each visit has 12 pictures of 3 plants. One plant in 50 was seen on an earlier visit.
+awk 'BEGIN {
+  srand(1)
+  for (n = 0; n < 1000000; n++) {
+    file = "month" (1 + int(n / 250000)) ".csv"
+    if (n % 250000 == 0) print "id,label,plant,visit" > file
+    if (n % 4 == 0) plant = rand() < 0.02 ? int(rand() * n / 4) : n / 4
+    print "r" n ",species" int(5000 / (1 + plant % 4999)) ",p" plant ",v" int(n / 12) > file
+  }
+}'
+
+"$PROGRAM" init --link plant --link visit > out
+for month in 1 2 3 4; do "$PROGRAM" add "month$month.csv" > out; done
+grep -q '^Version 4: .* test (\(19\|20\)\.' out
+grep -q '^New leaks: ' out
+test "$(cat split/v4/train.csv split/v4/test.csv split/v4/withdrawn.csv | wc -l)" -eq 1000003
+
+# A test record shares no plant and no visit with a record on either of the other lists.
+awk -F, '
+  FNR == 1 { next }
+  FILENAME ~ /test/ { tested[$1] = 1; next }
+  {
+    side = ($1 in tested) ? "test" : "other"
+    for (i = 3; i <= 4; i++) {
+      if (($i in sides) && sides[$i] != side) { print $i " is on both sides"; exit 1 }
+      sides[$i] = side
+    }
+  }' split/v4/test.csv month1.csv month2.csv month3.csv month4.csv
+
+"$PROGRAM" list 1 test | cmp - split/v1/test.csv
+"$PROGRAM" list 4 train | cmp - split/v4/train.csv
+"$PROGRAM" compare 4 4 2> err | cmp - split/v4/test.csv
+"$PROGRAM" status > out
+grep -q '^Version 4 of 4' out
+
+# Two chains of 100,000 records end up on opposite sides, and then one record joins their ends.
+awk 'BEGIN {
+  print "id,label,plant,visit"
+  for (n = 0; n < 100000; n++) {
+    print "a" n ",oak,ap" int(n / 2) ",av" int((n + 1) / 2)
+    print "b" n ",oak,bp" int(n / 2) ",bv" int((n + 1) / 2)
+  }
+}' > chains.csv
+printf 'id,label,plant,visit\nbridge,oak,ap0,bv0\n' > bridge.csv
+"$PROGRAM" -d chains init --link plant --link visit > out
+"$PROGRAM" -d chains add chains.csv > out
+"$PROGRAM" -d chains add bridge.csv > out
+grep -q '^Version 2: 100001 train, 0 test, 100000 withdrawn' out
+test "$(wc -l < chains/v2/leaks.csv)" -eq 100001
