@@ -60,6 +60,9 @@ pub fn find_groups(record_count: Size, tags: [Tag]) -> List<Size> {
     first = first_holders.get_or_insert((tag.column, tag.value), tag.record)
     proof linked_directly(tags, first, tag.record)
     proof linked_directly(tags, tag.record, first)
+
+    // The new link joins a chain that ends at one of its records to a chain that starts at the
+    // other.
     prove every a in 0..record_count {
       every b in 0..record_count {
         if are_linked(tags, a, first) and are_linked(tags, tag.record, b) { are_linked(tags, a, b) }
@@ -69,6 +72,7 @@ pub fn find_groups(record_count: Size, tags: [Tag]) -> List<Size> {
       linked_through(tags, a, tag.record, b)
     }
 
+    // The same, in the other direction.
     prove every a in 0..record_count {
       every b in 0..record_count {
         if are_linked(tags, a, tag.record) and are_linked(tags, first, b) { are_linked(tags, a, b) }

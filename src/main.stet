@@ -28,7 +28,7 @@ type Command =
   | compare(first: Version, second: Version, Compare)
 
 data Init {
-  // link the records that have the same value here (may be repeated)
+  // link the records that have the same value here
   link: List<descriptions.LinkColumn>,
   test_percent: Percent = 20,  // how much of each label to test on
 } where not link.is_empty(), "name at least one column with --link"
