@@ -6,7 +6,9 @@
 - **What is a fair comparison?** Here it uses the records that are on both releases' test lists and
   aren't linked to anything that either was trained on. Links found after both releases count too.
 - **Which wins, rare labels or the size of the test set?** Rare labels do, and training comes first:
-  a label with a single group is trained on and not tested.
+  a new group that has all of some label is trained on. So with few groups, the test set can be well
+  over or under its share. Links outrank both: a new label that arrives linked only to test records
+  is tested, and isn't trained on until another group brings it.
 - **Can a wrong link be taken back?** No. The spec has no way to, and doing so could put a record
   that's related to training material back on the test list.
 
@@ -16,5 +18,21 @@
 3. Any earlier version's lists can be reproduced exactly.
 4. A test record is withdrawn only if it's linked to a training record, and I'm told when that happens.
 5. Two releases are never compared on a record that's known to be linked to what either was trained on.
-6. A rare label is both trained on and tested, as far as its new groups allow.
+6. A label in a new group is always trained on, and it's tested too if one of its new groups can be
+   spared without leaving some label untrained.
 7. A crash, a bad file or a second run at the same time never leaves half a version.
+
+## Other rules
+- Ids and labels are trimmed, and otherwise compared exactly. Column names and link values also
+  ignore case, and how an accent was typed.
+- A row whose cells are all blank is skipped. Any other bad row refuses the whole file.
+- Leaving a record or a link value out of a later file doesn't remove it.
+- A label is for the whole record, so two rows of a file that disagree are refused, even with `--relabel`.
+- A list is in order of arrival, and by id within a version. The order of a file's rows never matters.
+- The test share is aimed at for each label over the whole dataset, not counting withdrawn records.
+  So new groups make up for withdrawals. The share can't be changed after `init`.
+- A chain in a leak report shows its first eight links, and then how many more there are.
+- `compare` prints the latest labels, or those of `--as-of`. It keeps a record whose label only one
+  release was trained on, and says how many there are.
+- `add` refuses to run if a folder such as v7 is newer than the ledger, which must then be an old copy.
+- `add` writes the latest version's files again if one is missing. It doesn't check their contents.
