@@ -33,6 +33,17 @@ test "a bad row is refused with its line" {
   })
 }
 
+test "each placeholder that the README names is refused, in any link column" {
+  cell = each("NA", "n/a", "NaN", "null", "none", "unknown", "-", "?", " N/A ", "Unknown")
+  expect read("id,label,plant,visit\na,oak,{cell},v\n") fails :placeholder(2, "plant", _)
+  expect read("id,label,plant,visit\na,oak,p,{cell}\n") fails :placeholder(2, "visit", _)
+}
+
+test "a value that only resembles a placeholder is a link" {
+  cell = each("0", "n", "na1", "-1", "unknown plant 7")
+  expect read("id,label,plant,visit\na,oak,{cell},\n").rows[0].links == [("plant", "{cell}")]
+}
+
 test "damaged input is read or refused, and never panics" (position: u16, new_byte: u8?) {
   var input = copy "id,label,plant,visit\na,\"oak\",p,v\r\nb,elm,,v\n".bytes
   at = Int(position) % input.size

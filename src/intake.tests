@@ -35,6 +35,17 @@ test "a new group replaces the test records that the same batch withdraws" {
   expect placed("c,oak,p,v\nd,oak,q,") == "c=train d=test"
 }
 
+test "arrivals that join training count toward their label's share" {
+  joiners = List.filled_by(8, at => "j{at},oak,p,\n").join("")
+  expect placed("c,oak,q,") == "c=train"
+  expect placed("c,oak,q,\n{joiners}").starts_with("c=test j0=train")
+}
+
+test "an arrival that joins an earlier group gives its label that side" {
+  expect placed("c,elm,p,\nd,elm,q,") == "c=train d=test"
+  expect placed("c,elm,,v\nd,elm,q,\ne,elm,r,") == "c=test d=train e=train"
+}
+
 test "rows that say nothing new change nothing" {
   expect plan(two_oaks(), rows("b,oak,,V\na,oak,,\nb,oak,,v"), Policy { test_percent: 20 })
     .is_empty()

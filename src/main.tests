@@ -49,6 +49,17 @@ test "a first version is placed, written and printed" with scenarios {
   })
 }
 
+test "add aims at the share that init was given, which is 20% by default" with scenarios {
+  (option, share) = each(("", 20), (" --test-percent 5", 5), (" --test-percent 70", 70))
+  with_tool(() => {
+    _ = output_of("init --link plant{option}")
+    for month in 1..=2 {
+      write_file("oaks", header + List.filled_by(100, at => "m{month}r{at},oak,,\n").join(""))
+      expect output_of("add oaks").contains("New records: {100 - share} to train, {share} to test")
+    }
+  })
+}
+
 test "a later version withdraws records, and the earlier one stays as it was" with scenarios {
   with_january(() => {
     _ = output_of("add feb")
@@ -172,6 +183,16 @@ test "a link column that's added later finds leaks, and is needed from then on" 
     expect output_of("add hashes --link hash").contains("\n  d1 -[hash=ff00]- c1\n")
     expect output_of("list 1 withdrawn") == "id,label\n"
     expect run_command("add feb") == refusal("there's no column called 'hash'")
+  })
+}
+
+test "a link column is saved even if nothing else is new" with scenarios {
+  with_january(() => {
+    write_file("hashes", "id,label,plant,visit,hash\n")
+    expect output_of("add hashes --link hash").starts_with("Version 2: ")
+    expect output_of("add hashes --link Hash") == "Nothing is new, so no version was made.\n"
+    write_file("hashes", "id,label,plant,visit,hash\nc1,orchid,,,ff00\nd1,orchid,,,ff00\n")
+    expect output_of("add hashes").contains("\n  d1 -[hash=ff00]- c1\n")
   })
 }
 
