@@ -21,6 +21,8 @@
 6. A label in a new group is always trained on, and it's tested too if one of its new groups can be
    spared without leaving some label untrained.
 7. A crash, a bad file or a second run at the same time never leaves half a version.
+8. Every record and link in a file that's accepted is in the ledger, and a damaged ledger is never
+   added to or used for a comparison.
 
 ## Other rules
 - Ids and labels are trimmed, and otherwise compared exactly. Column names and link values also
@@ -36,3 +38,5 @@
   release was trained on, and says how many there are.
 - `add` refuses to run if a folder such as v7 is newer than the ledger, which must then be an old copy.
 - `add` writes the latest version's files again if one is missing. It doesn't check their contents.
+- `list` still prints from a damaged ledger, if that version's lists match their checksum.
+- A ledger from before there were seals is taken as it is, and is sealed when a version is next made.

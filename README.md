@@ -82,7 +82,8 @@ Proved, for the lists that are worked out from any ledger:
 - Every record that `compare` picks is on both test lists, and has no known link to either training list.
 
 Checked at run time: a version's lists are compared with their saved checksum whenever they're
-rebuilt, and a ledger that fails this is refused.
+rebuilt, and a ledger that fails this is refused. `add`, `status` and `compare` also check the
+ledger's seal, a checksum of all that it holds, so they refuse one with a damaged link or setting.
 
 Only tested:
 - Reading descriptions into the ledger, reading the ledger back, and writing the lists as CSV.

@@ -89,7 +89,7 @@ fn finish_latest(folder: Path, ledger: Ledger, latest: Divide) -> Text {
 }
 
 pub fn list(folder: Path, version: Int, standing: Standing) -> Text {
-  lists.render(store.load(folder).divide_at(version), standing)
+  store.load_list(folder, version, standing)
 }
 
 pub fn status(folder: Path, wanted: Int?) -> Text {

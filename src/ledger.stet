@@ -1,5 +1,6 @@
 // The whole history of a split, from which every version is rebuilt. It's only ever added to.
 import json { Json }
+import xxh
 import ./dataset { Change }
 import ./descriptions { normalized }
 import ./divide { Divide, Standing }
@@ -12,14 +13,37 @@ pub type Ledger {
   pub readonly link_columns: List<Text>,
   pub readonly changes: List<Change> = [],
   checksums: List<Text> = [],  // Of each version's lists, as they were first written.
+  // A checksum of all the other fields. The lists don't show a link until it causes a withdrawal,
+  // so their checksums can't tell that one has been damaged.
+  seal: Text,
 } where changes.size == checksums.size
 
-pub Ledger is Json { is_saved = true }
+pub Ledger is Json {
+  is_saved = true
+  version = 2
+
+  // A ledger from before there were seals has to be taken as it is.
+  fn upgrade(take old: LedgerV1) -> Ledger {
+    LedgerV1 { test_percent, link_columns, changes, checksums } = take old
+    var ledger = Ledger { test_percent, link_columns, changes, checksums, seal: "" }
+    ledger.seal = ledger.expected_seal()
+    ledger
+  }
+}
+
+type LedgerV1 {
+  test_percent: Percent,
+  link_columns: List<Text>,
+  changes: List<Change> = [],
+  checksums: List<Text> = [],
+} where changes.size == checksums.size
+
+pub LedgerV1 is Json
 
 pub type Problem = no_such_version(version: Int, latest: Size) | damaged(Text)
 
 pub fn Ledger.new(test_percent: Percent, link_columns: [Text]) -> Ledger {
-  var ledger = Ledger { test_percent, link_columns: [] }
+  var ledger = Ledger { test_percent, link_columns: [], seal: "" }
   _ = ledger.link_by(link_columns)
   ledger
 }
@@ -28,10 +52,28 @@ pub fn Ledger.new(test_percent: Percent, link_columns: [Text]) -> Ledger {
 pub fn Ledger.link_by(edit self, columns: [Text]) -> Bool {
   count = @link_columns.size
   for column in columns { _ = @link_columns.push_unique(normalized(column)) }
+  @seal = @expected_seal()
   @link_columns.size > count
 }
 
 pub fn Ledger.decode(saved: [u8]) -> Ledger {
+  ledger = decode_unchecked(saved)
+  if ledger.seal != ledger.expected_seal() {
+    // This has a more exact reason, if the lists are affected.
+    _ = ledger.divide_at(ledger.latest())
+    fail Problem.damaged("it has changed since it was saved")
+  }
+
+  ledger
+}
+
+// A version's lists have their own checksum, so damage elsewhere doesn't stop them being
+// reproduced.
+pub fn decode_list(saved: [u8], version: Int, standing: Standing) -> Text {
+  lists.render(decode_unchecked(saved).divide_at(version), standing)
+}
+
+fn decode_unchecked(saved: [u8]) -> Ledger {
   json.decode_saved<Ledger>(saved) catch e { fail Problem.damaged("{e}") }
 }
 
@@ -47,6 +89,7 @@ pub fn Ledger.append(edit self, change: Change) -> Divide {
   checksum = lists.checksum(divide)
   @changes.push(change)
   @checksums.push(checksum)
+  @seal = @expected_seal()
   divide
 }
 
@@ -69,6 +112,50 @@ pub fn Ledger.divide_at(self, version: Int) -> Divide {
   }
 
   divide
+}
+
+// Ledgers hold this, so it can't change. It's for finding accidents, and won't stop a forger.
+fn Ledger.expected_seal(self) -> Text {
+  var seal = Seal {}
+  seal.add_number(@test_percent)
+  seal.add_texts(@link_columns)
+  seal.add_texts(@checksums)
+  for change in @changes { seal.add_change(change) }
+  seal.hash.hex(16)
+}
+
+// Each value is hashed by itself, with the hash so far as its seed, so no two run together.
+type Seal { hash: u64 = 0 }
+
+fn Seal.add(edit self, value: [u8]) { @hash = xxh.xxh64(value, @hash) }
+
+fn Seal.add_number(edit self, number: Size) { @add(u64(number).le_bytes()) }
+
+fn Seal.add_texts(edit self, texts: [Text]) {
+  @add_number(texts.size)
+  for text in texts { @add(text) }
+}
+
+fn Seal.add_change(edit self, change: Change) {
+  @add_number(change.arrivals.size)
+  for record in change.arrivals {
+    @add(record.id)
+    @add(record.label)
+    @add(record.side.name)
+  }
+
+  @add_number(change.tags.size)
+  for tag in change.tags {
+    @add_number(tag.record)
+    @add(tag.column)
+    @add(tag.value)
+  }
+
+  @add_number(change.corrections.size)
+  for correction in change.corrections {
+    @add_number(correction.record)
+    @add(correction.label)
+  }
 }
 
 // Adding versions doesn't alter a byte of an earlier version's lists.

@@ -306,3 +306,18 @@ test "a damaged ledger is neither read nor replaced" with scenarios {
     expect read_file("split/ledger.json") == edited
   })
 }
+
+test "a damaged link is noticed, though the lists are still right" with scenarios {
+  with_january(() => {
+    saved = read_file("split/ledger.json") else panic("January is saved")
+    edited = saved.replace(`"value":"p2"`, `"value":"p9"`)
+    write_file("split/ledger.json", edited)
+    for command in ["add feb", "add feb --dry-run", "add jan", "compare 1 1", "status"] {
+      expect run_command(command)
+        == refusal("the ledger is damaged: it has changed since it was saved")
+    }
+
+    expect read_file("split/ledger.json") == edited
+    expect read_file("split/v1/test.csv") == output_of("list 1 test")
+  })
+}

@@ -28,12 +28,14 @@ pub fn lock(folder: Path) -> io.Lock {
   io.lock("{folder}/") catch io.Error { reason: :missing, .. } { fail Problem.no_split }
 }
 
-pub fn load(folder: Path) -> Ledger {
-  saved = io.read(ledger_path(folder)) catch io.Error { reason: :missing, .. } {
-    fail Problem.no_split
-  }
+fn read_ledger(folder: Path) -> List<u8> {
+  io.read(ledger_path(folder)) catch io.Error { reason: :missing, .. } { fail Problem.no_split }
+}
 
-  Ledger.decode(saved)
+pub fn load(folder: Path) -> Ledger { Ledger.decode(read_ledger(folder)) }
+
+pub fn load_list(folder: Path, version: Int, standing: Standing) -> Text {
+  ledger.decode_list(read_ledger(folder), version, standing)
 }
 
 pub fn save(folder: Path, ledger: Ledger) { io.save(ledger_path(folder), ledger.encode()) }
