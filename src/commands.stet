@@ -6,7 +6,7 @@ import ./descriptions
 import ./divide { Divide, Standing }
 import ./intake
 import ./leaks
-import ./ledger { Ledger }
+import ./ledger { Ledger, continues }
 import ./lists
 import ./placement { Percent }
 import ./reports
@@ -37,7 +37,7 @@ pub fn add(folder: Path, file: Path, options: AddOptions) -> Text {
   // The ledger that's saved has every version of the one that was read, and one more.
   claim before store.save(_, now) {
     last store.load returned was
-      and was.changes.is_prefix_of(now.changes)
+      and continues(now, was)
       and now.changes.size == was.changes.size + 1
   }
 

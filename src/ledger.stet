@@ -1,11 +1,11 @@
 // The whole history of a split, from which every version is rebuilt. It's only ever added to.
 import json { Json }
-import xxh
 import ./dataset { Change }
 import ./descriptions { normalized }
 import ./divide { Divide, Standing }
 import ./lists
 import ./placement { Percent }
+import ./seals
 
 // Versions count from 1. Version 0 is the empty dataset before them.
 pub type Ledger {
@@ -22,14 +22,14 @@ pub Ledger is Json {
   is_saved = true
   version = 2
 
-  // A ledger from before there were seals has to be taken as it is.
   fn upgrade(take old: LedgerV1) -> Ledger {
     LedgerV1 { test_percent, link_columns, changes, checksums } = take old
-    var ledger = Ledger { test_percent, link_columns, changes, checksums, seal: "" }
-    ledger.seal = ledger.expected_seal()
-    ledger
+    Ledger { test_percent, link_columns, changes, checksums, seal: never_sealed }
   }
 }
+
+// Marks a ledger from before there were seals, which has to be taken as it is.
+const never_sealed = "never sealed"
 
 type LedgerV1 {
   test_percent: Percent,
@@ -43,6 +43,8 @@ pub LedgerV1 is Json
 pub type Problem = no_such_version(version: Int, latest: Size) | damaged(Text)
 
 pub fn Ledger.new(test_percent: Percent, link_columns: [Text]) -> Ledger {
+  claim result.is_sealed() and result.test_percent == test_percent and result.changes.is_empty()
+
   var ledger = Ledger { test_percent, link_columns: [], seal: "" }
   _ = ledger.link_by(link_columns)
   ledger
@@ -50,6 +52,10 @@ pub fn Ledger.new(test_percent: Percent, link_columns: [Text]) -> Ledger {
 
 // Returns whether any of these columns is new. Earlier versions have no tags in it, so they stay.
 pub fn Ledger.link_by(edit self, columns: [Text]) -> Bool {
+  claim @is_sealed() and continues(self, old self) and @changes == old @changes
+  claim result == (@link_columns != old @link_columns)
+  claim every column in columns { @link_columns.has(normalized(column)) }
+
   count = @link_columns.size
   for column in columns { _ = @link_columns.push_unique(normalized(column)) }
   @seal = @expected_seal()
@@ -57,33 +63,54 @@ pub fn Ledger.link_by(edit self, columns: [Text]) -> Bool {
 }
 
 pub fn Ledger.decode(saved: [u8]) -> Ledger {
-  ledger = decode_unchecked(saved)
-  if ledger.seal != ledger.expected_seal() {
+  claim if succeeds { result.is_sealed() }
+
+  // What was saved is read back as it was, and isn't refused.
+  claim every ledger: Ledger {
+    if is_saved_as(ledger, saved) and ledger.is_sealed() { succeeds and identical(result, ledger) }
+  }
+
+  var found = Ledger.decode_unchecked(saved)
+  if found.seal == never_sealed { found.seal = found.expected_seal() }
+  if not found.is_sealed() {
     // This has a more exact reason, if the lists are affected.
-    _ = ledger.divide_at(ledger.latest())
+    _ = found.divide_at(found.latest())
     fail Problem.damaged("it has changed since it was saved")
   }
 
-  ledger
+  found
 }
 
-// A version's lists have their own checksum, so damage elsewhere doesn't stop them being
-// reproduced.
-pub fn decode_list(saved: [u8], version: Int, standing: Standing) -> Text {
-  lists.render(decode_unchecked(saved).divide_at(version), standing)
-}
+// Doesn't look at the seal, so the links and settings may be damaged.
+pub fn Ledger.decode_unchecked(saved: [u8]) -> Ledger {
+  claim every ledger: Ledger {
+    if is_saved_as(ledger, saved) { succeeds and identical(result, ledger) }
+  }
 
-fn decode_unchecked(saved: [u8]) -> Ledger {
   json.decode_saved<Ledger>(saved) catch e { fail Problem.damaged("{e}") }
 }
 
-pub fn Ledger.encode(self) -> Text { json.encode(self) + "\n" }
+pub fn Ledger.encode(self) -> Text {
+  claim is_saved_as(self, result)
+
+  json.encode(self) + "\n"
+}
+
+pub spec fn is_saved_as(ledger: Ledger, saved: [u8]) -> Bool {
+  is_utf8(json.unmarked(saved)) and json.means_as_saved(json.unmarked(saved), ledger)
+}
 
 pub fn Ledger.latest(self) -> Size { @changes.size }
 
 // Adds a version, and returns its divide.
 pub fn Ledger.append(edit self, change: Change) -> Divide {
   claim @changes == if succeeds { old @changes + [change] } else { old @changes }
+  claim continues(self, old self) and @link_columns == old @link_columns
+
+  // The new version can be rebuilt.
+  claim if succeeds {
+    @is_sealed() and identical(@divide_at(@changes.size), result)
+  }
 
   divide = Divide.after(@changes + [change]) catch e { panic("a planned change is invalid: {e}") }
   checksum = lists.checksum(divide)
@@ -114,60 +141,31 @@ pub fn Ledger.divide_at(self, version: Int) -> Divide {
   divide
 }
 
-// Ledgers hold this, so it can't change. It's for finding accidents, and won't stop a forger.
+pub fn Ledger.is_sealed(self) -> Bool { @seal == @expected_seal() }
+
 fn Ledger.expected_seal(self) -> Text {
-  var seal = Seal {}
-  seal.add_number(@test_percent)
-  seal.add_texts(@link_columns)
-  seal.add_texts(@checksums)
-  for change in @changes { seal.add_change(change) }
-  seal.hash.hex(16)
+  seals.of(@test_percent, @link_columns, @changes, @checksums)
 }
 
-// Each value is hashed by itself, with the hash so far as its seed, so no two run together.
-type Seal { hash: u64 = 0 }
-
-fn Seal.add(edit self, value: [u8]) { @hash = xxh.xxh64(value, @hash) }
-
-fn Seal.add_number(edit self, number: Size) { @add(u64(number).le_bytes()) }
-
-fn Seal.add_texts(edit self, texts: [Text]) {
-  @add_number(texts.size)
-  for text in texts { @add(text) }
+// Says that `later` has every version and setting of `earlier`, unchanged.
+pub spec fn continues(later: Ledger, earlier: Ledger) -> Bool {
+  earlier.changes.is_prefix_of(later.changes)
+    and earlier.checksums.is_prefix_of(later.checksums)
+    and earlier.link_columns.is_prefix_of(later.link_columns)
+    and earlier.test_percent == later.test_percent
 }
 
-fn Seal.add_change(edit self, change: Change) {
-  @add_number(change.arrivals.size)
-  for record in change.arrivals {
-    @add(record.id)
-    @add(record.label)
-    @add(record.side.name)
-  }
-
-  @add_number(change.tags.size)
-  for tag in change.tags {
-    @add_number(tag.record)
-    @add(tag.column)
-    @add(tag.value)
-  }
-
-  @add_number(change.corrections.size)
-  for correction in change.corrections {
-    @add_number(correction.record)
-    @add(correction.label)
-  }
-}
-
-// Adding versions doesn't alter a byte of an earlier version's lists.
+// A later ledger gives every version that an earlier one did, and doesn't alter a byte of its
+// lists.
 pub proof fn lists_are_reproduced(
   earlier: Ledger,
   later: Ledger,
   version: Int,
   standing: Standing,
 ) {
-  require earlier.changes.is_prefix_of(later.changes)
+  require continues(later, earlier)
 
-  claim if earlier.divide_at(version) returns first and later.divide_at(version) returns again {
-    lists.render(again, standing) == lists.render(first, standing)
+  claim if earlier.divide_at(version) returns first {
+    lists.render(later.divide_at(version), standing) == lists.render(first, standing)
   }
 }

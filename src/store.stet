@@ -3,7 +3,7 @@
 import io
 import ./divide { Divide, Standing }
 import ./leaks { Leak }
-import ./ledger { Ledger }
+import ./ledger { Ledger, is_saved_as }
 import ./lists
 
 pub type Problem =
@@ -17,6 +17,8 @@ fn ledger_path(folder: Path) -> Path { "{folder}/ledger.json" }
 fn version_path(folder: Path, version: Int) -> Path { "{folder}/v{version}" }
 
 pub fn create(folder: Path, ledger: Ledger) {
+  proved require ledger.is_sealed()
+
   io.make_folders(folder)
   io.save_new(ledger_path(folder), ledger.encode()) catch io.Error { reason: :exists, .. } {
     fail Problem.already_started
@@ -34,11 +36,21 @@ fn read_ledger(folder: Path) -> List<u8> {
 
 pub fn load(folder: Path) -> Ledger { Ledger.decode(read_ledger(folder)) }
 
+// A version's lists have their own checksum, so damage elsewhere doesn't stop them being
+// reproduced.
 pub fn load_list(folder: Path, version: Int, standing: Standing) -> Text {
-  ledger.decode_list(read_ledger(folder), version, standing)
+  ledger = Ledger.decode_unchecked(read_ledger(folder))
+  lists.render(ledger.divide_at(version), standing)
 }
 
-pub fn save(folder: Path, ledger: Ledger) { io.save(ledger_path(folder), ledger.encode()) }
+pub fn save(folder: Path, ledger: Ledger) {
+  proved require ledger.is_sealed()
+  claim if succeeds {
+    any io.save(_, saved, _) returned _ { is_saved_as(ledger, saved) }
+  }
+
+  io.save(ledger_path(folder), ledger.encode())
+}
 
 // If the ledger was put back from an older copy, it has forgotten what later versions trained on.
 pub fn check_not_behind(folder: Path, latest: Int) {
