@@ -28,6 +28,7 @@ pub type Dataset {
 }
   // No two records have the same id.
   claim every number, record in @records { @numbers.get(record.id) == number }
+  claim every id, number in @numbers { number < @records.size and @records[number].id == id }
   claim every tag in @tags { tag.record < @records.size }
 
 // Says that `later` begins with the records of `earlier`, each with the same id on the same side.

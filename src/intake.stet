@@ -27,8 +27,39 @@ pub data Policy {
   is_trained: Bool = false,  // Models from before the split have been trained on the whole batch.
 }
 
+// Says that one of the records has this row's id, and a tag for each of its links.
+pub spec fn has_row(records: [Record], tags: [Tag], row: Description) -> Bool {
+  any number, record in records {
+    record.id == row.id and every link in row.links { has_link(tags, number, link) }
+  }
+}
+
+pub spec fn has_link(tags: [Tag], number: Int, link: (Text, Text)) -> Bool {
+  any tag in tags {
+    tag.record == number and tag.column == link.0 and tag.value == link.1
+  }
+}
+
+// Says that one of the rows gives this tag to its record.
+pub spec fn is_described(records: [Record], tag: Tag, rows: [Description]) -> Bool {
+  tag.record < records.size and any row in rows {
+    row.id == records[tag.record].id and row.links.has((tag.column, tag.value))
+  }
+}
+
+// Says that the change leaves out no record or link of these rows, and makes none up.
+pub spec fn takes_in(known: Dataset, change: Change, rows: [Description]) -> Bool {
+  records = known.records + change.arrivals
+  (every row in rows { has_row(records, known.tags + change.tags, row) })
+    and (every tag in change.tags { is_described(records, tag, rows) })
+    and (every record in change.arrivals {
+      any row in rows { row.id == record.id and row.label == record.label }
+    })
+}
+
 // The result doesn't depend on the order of the rows, and is empty if they say nothing new.
 pub fn plan(known: Dataset, rows: [Description], policy: Policy) -> Change {
+  claim if succeeds { takes_in(known, result, rows) }
   claim if succeeds and policy.is_trained {
     every record in result.arrivals { record.side == :train }
   }
@@ -45,8 +76,42 @@ pub fn plan(known: Dataset, rows: [Description], policy: Policy) -> Change {
 
 // Returns the new records, tags and labels. The records are in training until they've been placed.
 fn find_news(known: Dataset, rows: [Description], may_relabel: Bool) -> Change {
+  claim if succeeds { takes_in(known, result, rows) }
+  claim if succeeds {
+    every record in result.arrivals { record.side == :train }
+  }
+
   var change = Change {}, seen_tags = Set.of(known.tags)
-  for same_id in rows.sorted_by(row => row.id[..]).chunks_by(row => row.id[..]) {
+  sorted = rows.sorted_by(row => row.id[..])
+  runs = sorted.chunks_by(row => row.id[..])
+  prove every row in rows { sorted.has(row) }
+  prove every row in sorted { rows.has(row) }
+  prove every row in sorted {
+    any run in runs { run.has(row) }
+  }
+
+  prove every run in runs {
+    every row in run { rows.has(row) }
+  }
+
+  prove every run in runs {
+    every row in run { row.id == run[0].id }
+  }
+
+  for done, same_id in runs {
+    invariant every tag in seen_tags { (known.tags + change.tags).has(tag) }
+    invariant every run in runs[..done] {
+      every row in run {
+        has_row(known.records + change.arrivals, known.tags + change.tags, row)
+      }
+    }
+
+    invariant every tag in change.tags { is_described(known.records + change.arrivals, tag, rows) }
+    invariant every record in change.arrivals {
+      record.side == :train
+        and any row in rows { row.id == record.id and row.label == record.label }
+    }
+
     first = same_id[0]
     for row in same_id {
       if row.label != first.label { fail Problem.two_labels(row, first.label) }
@@ -63,18 +128,44 @@ fn find_news(known: Dataset, rows: [Description], may_relabel: Bool) -> Change {
       change.corrections.push(Correction { record: number, label: first.label })
     }
 
-    for (column, value) in same_id.flat_map(row => row.links).sorted() {
-      tag = Tag { record: number, column, value }
-      if seen_tags.add(tag) { change.tags.push(tag) }
+    prove (known.records + change.arrivals)[number].id == first.id
+    add_new_tags(edit change.tags, edit seen_tags, number, same_id)
+    prove every row in same_id {
+      every link in row.links { has_link(known.tags + change.tags, number, link) }
     }
   }
 
   change
 }
 
+// Tags a record with the links of its rows, except for those that have been seen.
+fn add_new_tags(edit tags: List<Tag>, edit seen: Set<Tag>, record: Size, rows: [Description]) {
+  claim (old tags).is_prefix_of(tags)
+  claim every tag in seen { (old seen).has(tag) or tags.has(tag) }
+  claim every row in rows {
+    every link in row.links { seen.has(Tag { record, column: link.0, value: link.1 }) }
+  }
+
+  claim every at in (old tags).size..tags.size {
+    tags[at].record == record
+      and any row in rows { row.links.has((tags[at].column, tags[at].value)) }
+  }
+
+  for (column, value) in rows.flat_map(row => row.links).sorted() {
+    tag = Tag { record, column, value }
+    if seen.add(tag) { tags.push(tag) }
+  }
+}
+
 // An arrival that's linked to training joins it, and one that's linked only to test records joins
 // them. The rest form new groups, whose sides are open to choice.
 fn place_arrivals(known: Dataset, edit change: Change, test_percent: Percent) {
+  // It changes nothing but their sides.
+  claim change.tags == old change.tags and change.arrivals.size == old change.arrivals.size
+  claim every at, was in old change.arrivals {
+    change.arrivals[at].id == was.id and change.arrivals[at].label == was.label
+  }
+
   known_count = known.records.size
   groups = find_groups(known_count + change.arrivals.size, known.tags + change.tags)
   var has_training = List.filled(known_count, false)
