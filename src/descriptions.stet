@@ -1,4 +1,6 @@
 // Reads a CSV file that describes records.
+part proofs/descriptions
+
 import csv
 import unicode
 
@@ -34,42 +36,155 @@ pub type LinkColumn = Text where is_link_column(it), "has to name a column other
 
 fn is_link_column(name: Str) -> Bool { normalized(name) is not ("" | "id" | "label") }
 
+// Says that these are the cells of a CSV text, by the csv package's own definition.
+pub spec fn is_table_of(table: [List<Text>], text: Str) -> Bool {
+  csv.has_same_cells(table, csv.table_of(csv.without_bom(text, true), ','))
+}
+
+// Says that a row has the id, the label and just the links that are in these cells.
+pub spec fn describes(row: Description, header: [Text], cells: [Text], columns: [Text]) -> Bool {
+  opaque
+  cells.size == header.size
+    and (any at, name in header {
+      normalized(name) == "id" and row.id == unicode.trim(cells[at])
+    })
+    and (any at, name in header {
+      normalized(name) == "label" and row.label == unicode.trim(cells[at])
+    })
+    and (every column in columns {
+      any at, name in header {
+        normalized(name) == column
+          and (normalized(cells[at]) == "" or row.links.has((column, normalized(cells[at]))))
+      }
+    })
+    and (every link in row.links {
+      columns.has(link.0) and link.1 != "" and any at, name in header {
+        normalized(name) == link.0 and normalized(cells[at]) == link.1
+      }
+    })
+}
+
+// Says that the rows are those of the table's first `count` lines, less the header and blank ones.
+pub spec fn describes_lines(
+  rows: [Description],
+  table: [List<Text>],
+  count: Int,
+  columns: [Text],
+) -> Bool {
+  0 < count <= table.size
+    and (every at in 1..count {
+      table[at].all(cell => cell.is_blank())
+        or any row in rows { describes(row, table[0], table[at], columns) }
+    })
+    and (every row in rows {
+      any at in 1..count { describes(row, table[0], table[at], columns) }
+    })
+}
+
+// Says that no record or link in the text is left out of the rows, and that none is made up.
+pub spec fn describes_text(rows: [Description], text: Str, columns: [Text]) -> Bool {
+  every table: List<List<Text>> {
+    if is_table_of(table, text) { describes_lines(rows, table, table.size, columns) }
+  }
+}
+
 pub fn parse(text: Str, link_columns: [Text]) -> Batch {
+  claim if succeeds { describes_text(result.rows, text, link_columns) }
+
   read_rows(text, link_columns) catch csv.ParseError(error) { fail Problem.malformed(error) }
 }
 
 fn read_rows(text: Str, link_columns: [Text]) -> Batch {
+  claim if succeeds { describes_text(result.rows, text, link_columns) }
+
   var reader = csv.named_reader(text, ',')
+  spec header = reader.names
+  spec whole = csv.table_of(csv.without_bom(text, true), ',')
+  proof csv.table_splits_at_first_record(header, csv.without_bom(text, true), ',')
   reader.rename_columns(name => normalized(name))
-  id_at = position(reader.names, "id")
-  label_at = position(reader.names, "label")
-  links_at = link_columns.map(column => position(reader.names, column))
-  var rows = List<Description>()
-  while reader.next() {
-    if reader.row.all(cell => cell.is_blank()) { continue }  // Spreadsheets end with such rows.
-
-    line = reader.line
-    id = unicode.trim(reader.row[id_at])
-    label = unicode.trim(reader.row[label_at])
-    if id.is_empty() { fail Problem.empty_cell(line, "id") }
-    if label.is_empty() { fail Problem.empty_cell(line, "label") }
-
-    var links = List<(Text, Text)>()
-    for at, column in link_columns {
-      cell = reader.row[links_at[at]]
-      value = normalized(cell)
-      if placeholders.has(value) { fail Problem.placeholder(line, column, cell) }
-      if not value.is_empty() { links.push((column, value)) }
-    }
-
-    rows.push(Description { line, id, label, links })
+  layout = Layout.of(reader.names, link_columns)
+  prove layout.fits(header, link_columns)
+  prove header.size > 0 and whole.size > 0
+  prove every table: List<List<Text>> {
+    if is_table_of(table, text) { table[0] == header }
   }
 
+  var rows = List<Description>()
+  spec var count = 1
+  while reader.next() {
+    invariant reader.separator_byte() == ','
+      and not reader.is_exact()
+      and reader.names.size == header.size
+    invariant 0 < count <= whole.size and whole[count..] == csv.table_of(reader.remaining(), ',')
+    invariant every table: List<List<Text>> {
+      if is_table_of(table, text) { describes_lines(rows, table, count, link_columns) }
+    }
+
+    prove count < whole.size and whole[count + 1..] == csv.table_of(reader.remaining(), ',')
+    prove every table: List<List<Text>> {
+      if is_table_of(table, text) { table[count] == reader.row }
+    }
+
+    spec count += 1
+    if reader.row.all(cell => cell.is_blank()) { continue }  // Spreadsheets end with such rows.
+
+    row = layout.describe(reader.line, reader.row, link_columns)
+    prove describes(row, header, reader.row, link_columns) by {
+      reads_cells(layout, row, header, reader.row, link_columns)
+    }
+
+    rows.push(row)
+  }
+
+  prove count == whole.size
   ignored_columns = reader.names.filter(name => {
     not name.is_empty() and name != "id" and name != "label" and not link_columns.has(name)
   })
 
   Batch { rows, ignored_columns }
+}
+
+// Where the columns are.
+type Layout { id: Size, label: Size, links: List<Size> }
+
+fn Layout.of(names: [Text], link_columns: [Text]) -> Layout {
+  Layout {
+    id: position(names, "id"),
+    label: position(names, "label"),
+    links: link_columns.map(column => position(names, column)),
+  }
+}
+
+fn Layout.describe(self, line: Size, cells: [Text], link_columns: [Text]) -> Description {
+  require @links.size == link_columns.size
+  claim if succeeds { @gives(result, cells, link_columns) }
+
+  id = unicode.trim(cells[@id])
+  label = unicode.trim(cells[@label])
+  if id.is_empty() { fail Problem.empty_cell(line, "id") }
+  if label.is_empty() { fail Problem.empty_cell(line, "label") }
+
+  var links = List<(Text, Text)>()
+  for at, column in link_columns {
+    invariant every done in 0..at {
+      @links[done] < cells.size
+        and (normalized(cells[@links[done]]) == ""
+          or links.has((link_columns[done], normalized(cells[@links[done]]))))
+    }
+
+    invariant every link in links {
+      link.1 != "" and any done in 0..at {
+        link_columns[done] == link.0 and normalized(cells[@links[done]]) == link.1
+      }
+    }
+
+    cell = cells[@links[at]]
+    value = normalized(cell)
+    if placeholders.has(value) { fail Problem.placeholder(line, column, cell) }
+    if not value.is_empty() { links.push((column, value)) }
+  }
+
+  Description { line, id, label, links }
 }
 
 fn position(names: [Text], name: Str) -> Size {
