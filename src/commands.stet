@@ -2,13 +2,14 @@
 import cli
 import io
 import ./comparison
-import ./descriptions
+import ./descriptions { normalized }
 import ./divide { Divide, Standing }
 import ./intake
 import ./leaks
 import ./ledger { Ledger, continues }
 import ./lists
 import ./placement { Percent }
+import ./promises { has_file }
 import ./reports
 import ./store
 
@@ -41,9 +42,38 @@ pub fn add(folder: Path, file: Path, options: AddOptions) -> Text {
       and now.changes.size == was.changes.size + 1
   }
 
+  // The new version is the change that was planned for the file's rows, and it drops none of them.
+  claim before store.save(_, now) {
+    last io.read_text(path, _) returned text
+      and path == file
+      and has_file(now, text)
+      and last descriptions.parse(parsed, columns) returned batch
+      and parsed == text
+      and columns == now.link_columns
+      and last intake.plan(_, rows, policy) returned change
+      and rows == batch.rows
+      and policy.test_percent == now.test_percent
+      and now.changes.last() == change
+  }
+
+  claim before store.save(_, now) {
+    every column in options.link { now.link_columns.has(normalized(column)) }
+  }
+
+  // A file is accepted without a save only if the ledger already has all of it.
+  claim if succeeds and not options.dry_run {
+    store.save returned _
+      or (last store.load returned was
+        and last io.read_text(path, _) returned text
+        and path == file
+        and has_file(was, text)
+        and every column in options.link { was.link_columns.has(normalized(column)) })
+  }
+
   text = io.read_text(file)
   _lock = store.lock(folder)
   var ledger = store.load(folder)
+  spec loaded = ledger
   store.check_not_behind(folder, ledger.latest())
   has_new_column = ledger.link_by(options.link)
   batch = descriptions.parse(text, ledger.link_columns)
@@ -55,12 +85,15 @@ pub fn add(folder: Path, file: Path, options: AddOptions) -> Text {
   }
 
   change = intake.plan(before.dataset, batch.rows, policy)
+  proof promises.rows_are_taken_in(ledger.changes, before.dataset, change, batch.rows)
   repairs = if options.dry_run { "" } else { finish_latest(folder, ledger, before) }
   if change.is_empty() and not has_new_column {
+    proof promises.file_is_kept(loaded, text, batch)
     return repairs + "Nothing is new, so no version was made.\n"
   }
 
   after = ledger.append(change)
+  proof promises.file_is_kept(ledger, text, batch)
   found = leaks.find(before, after)
   if not options.dry_run {
     store.save(folder, ledger)

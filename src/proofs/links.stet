@@ -12,7 +12,7 @@ proof fn linked_to_itself(tags: [Tag], a: Int) {
   chain_links(tags, Chain { records: [a] }, a, a)
 }
 
-proof fn linked_directly(tags: [Tag], a: Int, b: Int) {
+pub proof fn linked_directly(tags: [Tag], a: Int, b: Int) {
   require share_a_tag(tags, a, b)
   claim are_linked(tags, a, b)
 

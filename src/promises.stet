@@ -1,0 +1,97 @@
+// What the ledger owes to the files that were added to it. This module has only claims.
+import ./dataset { Change, Dataset, keeps_assignments }
+import ./descriptions { Batch, Description, describes_text }
+import ./divide { Divide }
+import ./intake { has_row, takes_in }
+import ./ledger { Ledger }
+import ./links { are_linked }
+
+pub spec fn have_row(changes: [Change], row: Description) -> Bool {
+  opaque
+  has_row(changes.flat_map(change => change.arrivals), changes.flat_map(change => change.tags), row)
+}
+
+// Says that the ledger has every record in this CSV text, with each of its links.
+pub spec fn has_file(ledger: Ledger, text: Str) -> Bool {
+  opaque
+  any batch: Batch {
+    describes_text(batch.rows, text, ledger.link_columns)
+      and every row in batch.rows { have_row(ledger.changes, row) }
+  }
+}
+
+pub proof fn file_is_kept(ledger: Ledger, text: Str, batch: Batch) {
+  claim if describes_text(batch.rows, text, ledger.link_columns)
+      and (every row in batch.rows { have_row(ledger.changes, row) }) {
+    has_file(ledger, text)
+  }
+}
+
+pub spec fn is_made_of(dataset: Dataset, changes: [Change]) -> Bool {
+  dataset.records.size == changes.flat_map(change => change.arrivals).size
+    and keeps_assignments(changes.flat_map(change => change.arrivals), dataset.records)
+    and dataset.tags == changes.flat_map(change => change.tags)
+}
+
+pub proof fn rows_are_taken_in(
+  changes: [Change],
+  known: Dataset,
+  change: Change,
+  rows: [Description],
+) {
+  require is_made_of(known, changes), takes_in(known, change, rows)
+
+  claim every row in rows { have_row(changes + [change], row) }
+  claim if change.is_empty() {
+    every row in rows { have_row(changes, row) }
+  }
+}
+
+// Two rows with the same link value are never on both sides of the divide, whichever files they
+// came in and however many versions later.
+pub proof fn related_rows_stay_together(
+  changes: [Change],
+  a: Description,
+  b: Description,
+  a_version: Size,
+  b_version: Size,
+) {
+  require a_version <= changes.size and have_row(changes[..a_version], a)
+  require b_version <= changes.size and have_row(changes[..b_version], b)
+  require any link in a.links { b.links.has(link) }
+
+  claim if Divide.after(changes) returns divide {
+    every tested in divide.list(:test) {
+      every trained in divide.list(:train) {
+        not (divide.dataset.records[tested].id == a.id
+          and divide.dataset.records[trained].id == b.id)
+      }
+    }
+  }
+
+  row_is_kept(changes, a_version, a)
+  row_is_kept(changes, b_version, b)
+  if Divide.after(changes) returns divide {
+    prove is_made_of(divide.dataset, changes)
+    prove has_row(divide.dataset.records, divide.dataset.tags, a)
+    prove has_row(divide.dataset.records, divide.dataset.tags, b)
+    prove every x, first in divide.dataset.records {
+      every y, second in divide.dataset.records {
+        if first.id == a.id and second.id == b.id { are_linked(divide.dataset.tags, x, y) }
+      }
+    } by {
+      prove links.share_a_tag(divide.dataset.tags, x, y)
+      links.linked_directly(divide.dataset.tags, x, y)
+    }
+  }
+}
+
+proof fn row_is_kept(changes: [Change], version: Size, row: Description) {
+  require version <= changes.size and have_row(changes[..version], row)
+  claim have_row(changes, row)
+
+  prove changes == changes[..version] + changes[version..]
+
+  flat_map_join(changes[..version], changes[version..], change => change.arrivals)
+  flat_map_join(changes[..version], changes[version..], change => change.tags)
+}
