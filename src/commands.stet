@@ -60,6 +60,14 @@ pub fn add(folder: Path, file: Path, options: AddOptions) -> Text {
     every column in options.link { now.link_columns.has(normalized(column)) }
   }
 
+  // A new version's files are written only once it's saved, and have what `list` will rebuild.
+  claim before store.write_files(_, version, divide, _) {
+    (last store.save(_, now) returned _ and identical(divide, now.divide_at(version)))
+      or (store.save never called
+        and last store.load returned was
+        and identical(divide, was.divide_at(version)))
+  }
+
   // A file is accepted without a save only if the ledger already has all of it.
   claim if succeeds and not options.dry_run {
     store.save returned _
@@ -142,6 +150,15 @@ pub fn status(folder: Path, wanted: Int?) -> Text {
 
 // The list goes to standard output, so the summary goes to standard error.
 pub fn compare(folder: Path, a: Int, b: Int, as_of: Int?) -> Text {
+  // It prints what was picked, and by default counts every link that the ledger has.
+  claim if succeeds {
+    last store.load returned ledger
+      and last comparison.compare(compared, earlier, later, known) returned found
+      and identical(compared, ledger)
+      and (earlier, later, known) == (min(a, b), max(a, b), as_of else ledger.latest())
+      and result == lists.render_records(found.known, found.fair)
+  }
+
   ledger = store.load(folder)
   later = max(a, b)
   known = as_of else max(later, ledger.latest())

@@ -35,6 +35,20 @@ pub fn compare(ledger: Ledger, earlier: Int, later: Int, as_of: Int) -> Comparis
     }
   }
 
+  // No fair record is left out, and versions that can be rebuilt are never refused.
+  claim if ledger.divide_at(earlier) returns first
+      and ledger.divide_at(later) returns second
+      and ledger.divide_at(as_of) returns known {
+    succeeds and identical(result.known, known) and every number in first.list(:test) {
+      result.fair.has(number)
+        or not second.list(:test).has(number)
+        or any trained in second.list(:train) { are_linked(known.dataset.tags, number, trained) }
+    }
+  }
+
+  // None is listed twice.
+  claim if succeeds { result.fair.all_distinct(number => number) }
+
   first = ledger.divide_at(earlier)
   second = ledger.divide_at(later)
   known = ledger.divide_at(as_of)
@@ -51,6 +65,8 @@ pub fn compare(ledger: Ledger, earlier: Int, later: Int, as_of: Int) -> Comparis
   // Training only grows, so the later version's covers the earlier one's.
   exposed = find_exposed(known.dataset, second.standings.size)
   fair = shared.filter(number => not exposed[number])
+  prove shared.all_distinct(number => number)
+  prove fair.all_distinct(number => number)
   prove every number in fair { not is_exposed(known.dataset, number, second.standings.size) }
   prove every trained in first.list(:train) {
     trained < second.standings.size and known.dataset.records[trained].side == :train
@@ -58,6 +74,11 @@ pub fn compare(ledger: Ledger, earlier: Int, later: Int, as_of: Int) -> Comparis
 
   prove every trained in second.list(:train) {
     trained < second.standings.size and known.dataset.records[trained].side == :train
+  }
+
+  prove every number in shared {
+    fair.has(number)
+      or any trained in second.list(:train) { are_linked(known.dataset.tags, number, trained) }
   }
 
   first_labels = trained_labels(first)

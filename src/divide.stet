@@ -67,6 +67,8 @@ pub fn Divide.list(self, wanted: Standing) -> List<Size> {
     if each == wanted { result.has(number) }
   }
 
+  claim result.all_distinct(number => number)
+
   var numbers = List<Size>()
   for number, each in @standings {
     if each == wanted { numbers.push(number) }

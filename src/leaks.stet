@@ -24,6 +24,12 @@ fn newly_withdrawn(before: Divide, after: Divide) -> List<Size> {
 
 // `after` is the version that follows `before`.
 pub fn find(before: Divide, after: Divide) -> List<Leak> {
+  // There's one for each record that has just been withdrawn.
+  claim result.size == newly_withdrawn(before, after).size
+  claim every at, number in newly_withdrawn(before, after) {
+    result[at].id == after.dataset.records[number].id
+  }
+
   withdrawn = newly_withdrawn(before, after)
   if withdrawn.is_empty() { return [] }
 
@@ -67,6 +73,8 @@ fn find_routes(dataset: Dataset, ends: [Size]) -> List<Route?> {
 }
 
 fn explain(dataset: Dataset, routes: [Route?], number: Size) -> Leak {
+  claim number < dataset.records.size and result.id == dataset.records[number].id
+
   some(:onward(first)) = routes[number] else panic("a withdrawn record has a route to training")
   record = dataset.records[number]
   training_id = dataset.records[first.end].id
