@@ -7,30 +7,61 @@ with Fs, Disk, FileInfo, FileControl = FakeDisk.new()
 type Id = Int where 0 <= it <= 15
 type Value = Int where 0 <= it <= 7
 
-data Row { id: Id, plant: Value?, visit: Value? }
+// The hash is in every file, but only links records once `--link` has named it.
+data Row { id: Id, plant: Value?, visit: Value?, hash: Value? }
 
-fn Row.name(self) -> Text { "r{@id}" }
+data Month {
+  rows: List<Row>,
+  corrected: List<Id>,  // The file gives these a different label.
+  relabel: Bool,
+  trained: Bool,
+  link_hash: Bool,
+}
 
-fn Row.line(self) -> Text { "{@name()},label{@id % 3},{cell(@plant)},{cell(@visit)}\n" }
+// A row of a file, with the cells that link it, as in "plant=3".
+data Entry { id: Text, label: Text, links: List<Text>, line: Text }
+
+// All that has been accepted by some version, and its lists.
+data Release {
+  entries: List<Entry> = [],
+  labels: Map<Text, Text> = Map(),
+  has_hash: Bool = false,
+  train: Set<Text> = Set(),
+  test: Set<Text> = Set(),
+  withdrawn: Set<Text> = Set(),
+}
 
 fn cell(value: Value?) -> Text {
   if value is some(number) { "{number}" } else { "" }
 }
 
-fn are_related(a: Row, b: Row) -> Bool {
-  a.id == b.id
-    or (a.plant is not none and a.plant == b.plant)
-    or (a.visit is not none and a.visit == b.visit)
+fn Month.entries(self, before: Release) -> List<Entry> {
+  @rows.first_items(6).map(row => {
+    id = "r{row.id}"
+    var label: Text = before.labels.get(id) else "label{row.id % 3}"
+    if @corrected.has(row.id) {
+      label = if label == "label0" { "label1" } else { "label0" }
+    }
+
+    var links = List<Text>()
+    if row.plant is some(plant) { links.push("plant={plant}") }
+    if row.visit is some(visit) { links.push("visit={visit}") }
+    if row.hash is some(hash) and (before.has_hash or @link_hash) { links.push("hash={hash}") }
+
+    line = "{id},{label},{cell(row.plant)},{cell(row.visit)},{cell(row.hash)}\n"
+    Entry { id, label, links, line }
+  })
 }
 
 // These records, and all that are linked to them.
-fn reach(rows: [Row], start: Set<Text>) -> Set<Text> {
+fn Release.reach(self, start: Set<Text>) -> Set<Text> {
   var reached = copy start
   loop {
     count = reached.size
-    for a in rows {
-      for b in rows {
-        if reached.has(a.name()) and are_related(a, b) { _ = reached.add(b.name()) }
+    for a in @entries {
+      if not reached.has(a.id) { continue }
+      for b in @entries {
+        if a.links.any(link => b.links.has(link)) { _ = reached.add(b.id) }
       }
     }
 
@@ -38,65 +69,146 @@ fn reach(rows: [Row], start: Set<Text>) -> Set<Text> {
   }
 }
 
+fn Release.has_link(self, id: Str, link: Str) -> Bool {
+  @entries.any(entry => entry.id == id and entry.links.has(link))
+}
+
+// Expects a list's text to have just these records, once each and with this version's labels.
+fn Release.expect_list(self, text: Str, wanted: Set<Text>) {
+  expect text.lines()[1..].map(line => "{line}").sorted()
+    == wanted.map(id => "{id},{@labels[id]}").sorted()
+}
+
 fn ids(text: Str) -> Set<Text> { Set.of(text.lines()[1..].map(line => "{line.cut(',').0}")) }
 
 fn file(version: Int, name: Str) -> Text { io.read_text("split/v{version}/{name}.csv") }
 
-data Release { train: Set<Text>, test: Set<Text>, withdrawn: Set<Text> }
-
-fn check_month(before: Release, after: Release, rows: [Row]) {
+fn check_month(before: Release, after: Release) {
   known = before.train.union(before.test).union(before.withdrawn)
   listed = after.train.union(after.test).union(after.withdrawn)
-  expect listed == Set.of(rows.map(row => row.name()))
+  expect listed == Set.of(after.entries.map(entry => entry.id))
   expect listed.size == after.train.size + after.test.size + after.withdrawn.size
   expect after.train.intersection(known) == before.train
-  expect not reach(rows, after.train).has_any(after.test)
+  expect not after.reach(after.train).has_any(after.test)
 
   // Only a link to what was already in training takes a record off the test list.
-  seen = reach(rows, before.train)
+  seen = after.reach(before.train)
   expect after.withdrawn == before.withdrawn.union(before.test.intersection(seen))
 }
 
-test "months of arrivals agree with the model" (months: [List<Row>; 4], percent: Percent) {
-  _ = init("split", ["plant", "visit"], percent)
-  var rows = List<Row>()
-  var releases: List<Release> = [Release { train: Set(), test: Set(), withdrawn: Set() }]
-  for month in months {
-    batch = month.first_items(6)
-    rows.extend(batch)
-    io.save("month.csv", "id,label,plant,visit\n" + batch.map(row => row.line()).join(""))
-    report = add("split", "month.csv", AddOptions {
-      dry_run: false,
-      relabel: false,
-      trained: false,
-      link: [],
-    })
+// Each withdrawal is reported, by a chain of real links to a record that was already in training.
+fn check_leaks(before: Release, after: Release, leaks_file: Str, report: Str) {
+  withdrawn = after.withdrawn.difference(before.withdrawn)
+  expect ids(leaks_file) == withdrawn
+  expect report.contains(
+    if withdrawn.is_empty() { "No new leaks" } else { "leaks: {withdrawn.size} " }
+  )
+  for line in leaks_file.lines()[1..] {
+    [id, label, training_id, chain] = line.split(',').list() else panic("a leak has four cells")
+    words = chain.words().list()
+    expect label == after.labels[id] and before.train.has(training_id)
+    expect words.first() == id and words.last() == training_id
+    for at in 1..min(words.size, 16) by 2 {
+      link = words[at].trim_prefix("-[").trim_suffix("]-")
+      expect after.has_link(words[at - 1], link) and after.has_link(words[at + 1], link)
+    }
+  }
+}
 
+// Adds the month's file. Options that have to be refused are tried first, and then put right.
+fn add_month(month: Month, entries: [Entry], before: Release) -> (Text, AddOptions) {
+  io.save("month.csv", "id,label,plant,visit,hash\n" + entries.map(entry => entry.line).join(""))
+  saved = io.read("split/ledger.json")
+  var options = AddOptions {
+    dry_run: false,
+    relabel: month.relabel,
+    trained: month.trained,
+    link: if month.link_hash { ["Hash"] } else { [] },
+  }
+
+  if options.trained and before.test.size + before.withdrawn.size > 0 {
+    expect add("split", "month.csv", options) fails intake.Problem.has_test_records
+    options.trained = false
+  }
+
+  if not options.relabel and has_correction(entries, before) {
+    expect add("split", "month.csv", options) fails intake.Problem.changed_label(_, _)
+    options.relabel = true
+  }
+
+  preview = add("split", "month.csv", AddOptions { ..options, dry_run: true })
+  expect io.read("split/ledger.json") == saved
+  report = add("split", "month.csv", options)
+  expect preview.lines().first_items(3) == report.lines().first_items(3)
+  (report, options)
+}
+
+fn has_correction(entries: [Entry], before: Release) -> Bool {
+  entries.any(entry => before.labels.get(entry.id) is some(label) and label != entry.label)
+}
+
+fn has_news(entries: [Entry], before: Release) -> Bool {
+  entries.any(entry => {
+    before.labels.get(entry.id) != entry.label
+      or entry.links.any(link => not before.has_link(entry.id, link))
+  })
+}
+
+fn check_comparisons(releases: [Release]) {
+  latest = releases.size - 1
+  for a in 1..=latest {
+    for b in 1..=latest {
+      expect not releases[a].train.has_any(releases[b].test)
+      expect compare("split", a, b, none) == compare("split", a, b, latest)
+      for as_of in 1..=latest {
+        if as_of < max(a, b) {
+          expect compare("split", a, b, as_of) fails AsOfTooEarly {}
+          continue
+        }
+
+        seen = releases[as_of].reach(releases[a].train.union(releases[b].train))
+        fair = releases[a].test.intersection(releases[b].test).difference(seen)
+        releases[as_of].expect_list(compare("split", a, b, as_of), fair)
+      }
+    }
+  }
+}
+
+test "months of arrivals agree with the model" (months: [Month; 4], percent: Percent) {
+  set_time_limit(120s)
+  _ = init("split", ["plant", "visit"], percent)
+  var releases: List<Release> = [Release {}]
+  for month in months {
     version = releases.size
-    if report.starts_with("Nothing is new") {
-      check_month(releases[version - 1], releases[version - 1], rows)
+    before = releases[version - 1]
+    entries = month.entries(before)
+    (report, options) = add_month(month, entries, before)
+    var after = copy before
+    after.entries.extend(entries)
+    after.has_hash = before.has_hash or month.link_hash
+    for entry in entries { after.labels[entry.id] = entry.label }
+    if not has_news(entries, before) and after.has_hash == before.has_hash {
+      expect report == "Nothing is new, so no version was made.\n"
       continue
     }
 
-    release = Release {
-      train: ids(file(version, "train")),
-      test: ids(file(version, "test")),
-      withdrawn: ids(file(version, "withdrawn")),
-    }
-
-    before = releases[version - 1]
-    check_month(before, release, rows)
-    expect ids(file(version, "leaks")) == release.withdrawn.difference(before.withdrawn)
-    releases.push(release)
+    after.train = ids(file(version, "train"))
+    after.test = ids(file(version, "test"))
+    after.withdrawn = ids(file(version, "withdrawn"))
+    after.expect_list(file(version, "train"), after.train)
+    after.expect_list(file(version, "test"), after.test)
+    after.expect_list(file(version, "withdrawn"), after.withdrawn)
+    check_month(before, after)
+    check_leaks(before, after, file(version, "leaks"), report)
+    if options.trained { expect entries.all(entry => after.train.has(entry.id)) }
+    releases.push(after)
   }
 
-  for a in 1..releases.size {
-    for standing in Standing.all { expect list("split", a, standing) == file(a, standing.name) }
-    for b in 1..releases.size {
-      expect not releases[a].train.has_any(releases[b].test)
-      seen = reach(rows, releases[a].train.union(releases[b].train))
-      fair = releases[a].test.intersection(releases[b].test).difference(seen)
-      expect ids(compare("split", a, b, none)) == fair
+  for version in 1..releases.size {
+    for standing in Standing.all {
+      expect list("split", version, standing) == file(version, standing.name)
     }
   }
+
+  check_comparisons(releases)
 }
