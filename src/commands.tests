@@ -12,6 +12,7 @@ data Row { id: Id, plant: Value?, visit: Value?, hash: Value? }
 
 data Month {
   rows: List<Row>,
+  loners: [Value; 2],   // How many new records of label0 and label1 have no links.
   corrected: List<Id>,  // The file gives these a different label.
   relabel: Bool,
   trained: Bool,
@@ -51,6 +52,18 @@ fn Month.entries(self, before: Release) -> List<Entry> {
     line = "{id},{label},{cell(row.plant)},{cell(row.visit)},{cell(row.hash)}\n"
     Entry { id, label, links, line }
   })
+}
+
+fn Month.loner_entries(self, version: Int) -> List<Entry> {
+  var entries = List<Entry>()
+  for number, count in @loners {
+    for _ in 0..count {
+      (id, label) = ("v{version}n{entries.size}", "label{number}")
+      entries.push(Entry { id, label, links: [], line: "{id},{label},,,\n" })
+    }
+  }
+
+  entries
 }
 
 // These records, and all that are linked to them.
@@ -94,6 +107,53 @@ fn check_month(before: Release, after: Release) {
   // Only a link to what was already in training takes a record off the test list.
   seen = after.reach(before.train)
   expect after.withdrawn == before.withdrawn.union(before.test.intersection(seen))
+}
+
+// The groups that have no record of an earlier version.
+fn new_groups(before: Release, after: Release) -> List<Set<Text>> {
+  var groups = List<Set<Text>>(), placed = after.reach(Set.of(before.labels.keys()))
+  for id, _ in after.labels {
+    if placed.has(id) { continue }
+    group = after.reach(Set.of([id]))
+    placed.add_all(group)
+    groups.push(group)
+  }
+
+  groups
+}
+
+fn Release.count(self, records: Set<Text>, label: Str) -> Int {
+  records.count(id => @labels[id] == label)
+}
+
+// Whether a training group has all that some label is trained on.
+fn Release.needs(self, group: Set<Text>) -> Bool {
+  group.any(id => @count(@train, @labels[id]) == @count(group, @labels[id]))
+}
+
+// A label in a new group is trained on, and is tested unless none of its new groups can be spared.
+fn check_rare_labels(after: Release, groups: [Set<Text>]) {
+  for group in groups {
+    for id in group {
+      expect after.count(after.train, after.labels[id]) > 0
+      expect after.count(after.test, after.labels[id]) > 0 or after.needs(group)
+    }
+  }
+}
+
+// A new record that has no links is on the side that leaves its label closer to the share, unless
+// it's the label's only one on that side. A larger group can overshoot, once it has been placed.
+fn check_share(after: Release, groups: [Set<Text>], percent: Percent) {
+  for group in groups.filter(group => group.size == 1) {
+    label = after.labels[group.keys()[0]]
+    (trained, tested) = (after.count(after.train, label), after.count(after.test, label))
+    excess = 100 * tested - percent * (trained + tested)  // In hundredths of a record.
+    if after.train.has_all(group) {
+      expect excess >= -50 or trained == 1
+    } else if groups.all(other => other.size == 1 or after.count(other, label) == 0) {
+      expect excess <= 50 or tested == 1
+    }
+  }
 }
 
 // Each withdrawal is reported, by a chain of real links to a record that was already in training.
@@ -181,7 +241,7 @@ test "months of arrivals agree with the model" (months: [Month; 4], percent: Per
   for month in months {
     version = releases.size
     before = releases[version - 1]
-    entries = month.entries(before)
+    entries = month.entries(before) + month.loner_entries(version)
     (report, options) = add_month(month, entries, before)
     var after = copy before
     after.entries.extend(entries)
@@ -200,7 +260,14 @@ test "months of arrivals agree with the model" (months: [Month; 4], percent: Per
     after.expect_list(file(version, "withdrawn"), after.withdrawn)
     check_month(before, after)
     check_leaks(before, after, file(version, "leaks"), report)
-    if options.trained { expect entries.all(entry => after.train.has(entry.id)) }
+    if options.trained {
+      expect entries.all(entry => after.train.has(entry.id))
+    } else {
+      groups = new_groups(before, after)
+      check_rare_labels(after, groups)
+      check_share(after, groups, percent)
+    }
+
     releases.push(after)
   }
 
