@@ -1,5 +1,6 @@
 // Runs generated months through the commands, and checks every list against a slow model that's
 // written from the spec's words.
+import random
 import system { FakeDisk }
 
 with Fs, Disk, FileInfo, FileControl = FakeDisk.new()
@@ -234,8 +235,7 @@ fn check_comparisons(releases: [Release]) {
   }
 }
 
-test "months of arrivals agree with the model" (months: [Month; 4], percent: Percent) {
-  set_time_limit(120s)
+fn check_months(months: [Month], percent: Percent) {
   _ = init("split", ["plant", "visit"], percent)
   var releases: List<Release> = [Release {}]
   for month in months {
@@ -278,4 +278,37 @@ test "months of arrivals agree with the model" (months: [Month; 4], percent: Per
   }
 
   check_comparisons(releases)
+}
+
+test "months of arrivals agree with the model" (months: [Month; 4], percent: Percent) {
+  set_time_limit(120s)
+  check_months(months, percent)
+}
+
+fn draw_cell(edit rng: random.Rng) -> Value? { Value.of(rng.below(16)) }
+
+fn draw_month(edit rng: random.Rng) -> Month {
+  var month = Month {
+    rows: [],
+    loners: [rng.below(4), rng.below(4)],
+    corrected: [rng.below(16), rng.below(16)],
+    relabel: rng.below(2) == 0,
+    trained: rng.below(6) == 0,
+    link_hash: rng.below(4) == 0,
+  }
+
+  for _ in 0..6 {
+    (plant, visit, hash) = (draw_cell(edit rng), draw_cell(edit rng), draw_cell(edit rng))
+    month.rows.push(Row { id: rng.below(16), plant, visit, hash })
+  }
+
+  month
+}
+
+// Generated values are mostly small or alike. Even draws make many more groups, which later merge.
+test "months of evenly drawn arrivals agree with the model" (seed: u64) {
+  set_time_limit(120s)
+  var rng = random.new(seed), months = List<Month>()
+  for _ in 0..5 { months.push(draw_month(edit rng)) }
+  check_months(months, 1 + rng.below(99))
 }
