@@ -60,6 +60,10 @@ pub fn add(folder: Path, file: Path, options: AddOptions) -> Text {
     every column in options.link { now.link_columns.has(normalized(column)) }
   }
 
+  // It reads the ledger under the lock, and builds on nothing that a power cut could still undo.
+  claim before store.load(_) { store.lock returned _ }
+  claim if succeeds and not options.dry_run { store.sync returned _ }
+
   // A new version's files are written only once it's saved, and have what `list` will rebuild.
   claim before store.write_files(_, version, divide, _) {
     (last store.save(_, now) returned _ and identical(divide, now.divide_at(version)))

@@ -1,7 +1,9 @@
 // Runs generated months through the commands, and checks every list against a slow model that's
 // written from the spec's words.
+import csv
 import random
 import system { FakeDisk }
+import unicode
 
 with Fs, Disk, FileInfo, FileControl = FakeDisk.new()
 
@@ -311,4 +313,31 @@ test "months of evenly drawn arrivals agree with the model" (seed: u64) {
   var rng = random.new(seed), months = List<Month>()
   for _ in 0..5 { months.push(draw_month(edit rng)) }
   check_months(months, 1 + rng.below(99))
+}
+
+// Trains on a record with this id and label, and expects to read just those back from its list.
+fn check_listed_as_given(id: Str, label: Str) {
+  var writer = csv.Writer.for_programs(',')
+  writer.write_row(["id", "label", "plant"])
+  writer.write_row([id, label, ""])
+  io.save("month.csv", writer.take_text())
+  _ = init("split", ["plant"], 20)
+  _ = add("split", "month.csv", AddOptions {
+    dry_run: false,
+    relabel: false,
+    trained: true,
+    link: [],
+  })
+
+  expect csv.rows(file(1, "train"), ',')[1..] == [[unicode.trim(id), unicode.trim(label)]]
+  expect list("split", 1, :train) == file(1, "train")
+}
+
+test "awkward ids and labels are listed as they were given" {
+  text = each("=1+1", "-7", "007", `a "b", c`, "a\r\nb", "a\\n", "\u{feff}a", "\u{a0}\u{1f33f}")
+  check_listed_as_given(text, text)
+}
+
+test "any id and label are listed as they were given" (id: Text, label: Text) {
+  check_listed_as_given("r{id}", "{label}l")
 }

@@ -12,6 +12,25 @@ test "an accent matches however it was typed" {
   expect rows[0].links == rows[1].links
 }
 
+// The claims use `normalized` too, so they wouldn't notice if it merged two plants.
+test "link values that differ by more than case are kept apart" {
+  long = "0123456789abcdef".repeat(8)
+  values: List<Text> = [
+    "p1",
+    "p01",
+    "p_1",
+    "p-1",
+    "p.1",
+    "p 1",
+    "p1.0",
+    "chene",
+    "ch\u{ea}ne",
+    "{long}0",
+    "{long}1",
+  ]
+  for value in values { expect normalized("\u{a0} {value.upper_ascii()}\t") == value }
+}
+
 test "a missing column is refused, since it could hide a link" {
   expect read("id,label,plant\na,oak,p\n") fails :missing_column("visit")
   expect read("") fails :missing_column("id")

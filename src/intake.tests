@@ -63,6 +63,15 @@ test "a record can't have two labels" {
   expect placed("c,elm,,\nc,ash,,") fails :two_labels(Description { line: 3, .. }, "elm")
 }
 
+test "two rows that disagree are refused even when labels may be corrected" {
+  policy = Policy { test_percent: 20, may_relabel: true }
+  expect plan(
+    two_oaks(),
+    rows(each("a,elm,,\na,oak,,", "c,elm,,\nc,ash,,")),
+    policy,
+  ) fails :two_labels(_, "elm")
+}
+
 test "new groups are placed by the corrected labels" {
   policy = Policy { test_percent: 20, may_relabel: true }
   change = plan(two_oaks(), rows("b,elm,,\nc,oak,q,"), policy)

@@ -80,6 +80,34 @@ test "new leaks are printed and written" with scenarios {
   })
 }
 
+test "add prints ten leaks, and a dry run and leaks.csv have them all" with scenarios {
+  with_january(() => {
+    write_file("more", header + List.filled_by(9, at => "n{at},oak,p3,\n").join(""))
+    _ = output_of("add more")
+    expect output_of("add feb --dry-run").count("]- a3\n") == 11
+    report = output_of("add feb")
+    expect report.count("]- a3\n") == 10 and report.ends_with("  and 1 more, in leaks.csv\n")
+    expect read_file("split/v3/leaks.csv")?.count("]- a3\n") == 11
+  })
+}
+
+test "a file's text can't drive the terminal" with scenarios {
+  with_january(() => {
+    write_file("odd", "id,label,plant,visit,\u{1b}[2J\n\u{1b}[2J,\u{1b}[2J,p2,v2,\n")
+    expect not output_of("add odd").contains("\u{1b}")
+    expect not output_of("status").contains("\u{1b}")
+  })
+}
+
+test "every command uses the folder that it's given" with scenarios {
+  with_january(() => {
+    _ = output_of("-d s init --link plant")
+    expect output_of("-d s status").starts_with("No versions yet")
+    expect run_command(each("-d s list 1 test", "-d s compare 1 1"))
+      == refusal("there's no version 1: the split has 0 versions")
+  })
+}
+
 test "status counts each label's records, rarest first" with scenarios {
   with_january(() => {
     first = output_of("status")
@@ -140,7 +168,7 @@ test "a link to training that neither version had doesn't count against them" wi
 test "a label that only one version was trained on is pointed out" with scenarios {
   with_january(() => {
     write_file("later", header + "h1,moss,p8,v5\n")
-    _ = output_of("add later")
+    expect output_of("add later").contains("Labels: 3, with 0 missing from test and 1 from train\n")
     write_file("later", header + "h2,moss,p9,v9\n")
     _ = output_of("add later")
     expect run_command("compare 2 3").stderr.ends_with("only one was trained on: 1\n")
@@ -279,10 +307,13 @@ test "two commands at once act as if one ran after the other" with scenarios {
 test "the next add writes a version's missing files, and reports its leaks" with scenarios {
   with_january(() => {
     _ = output_of("add feb")
-    written = read_file("split/v2/leaks.csv")
-    main_host().edit_disk(disk => _ = disk.files.swap_remove("split/v2/leaks.csv"))
+    path = "split/v2/{each("train", "test", "withdrawn", "leaks")}.csv"
+    written = read_file(path)
+    main_host().edit_disk(disk => _ = disk.files.swap_remove(path))
+    _ = output_of("add feb --dry-run")
+    expect read_file(path) is none
     expect output_of("add feb").starts_with("Wrote the missing files of version 2\nNew leaks: 2")
-    expect read_file("split/v2/leaks.csv") == written
+    expect read_file(path) == written
   })
 }
 
@@ -293,6 +324,14 @@ test "a ledger that has forgotten a version isn't added to" with scenarios {
     write_file("split/ledger.json", backup)
     expect run_command("add feb")
       == refusal("the ledger is older than the folder v2 beside it: restore the newest ledger.json")
+  })
+}
+
+test "any newer folder shows that the ledger is an old copy" with scenarios {
+  with_january(() => {
+    write_file("split/v7/train.csv", "id,label\n")
+    expect run_command("add feb")
+      == refusal("the ledger is older than the folder v7 beside it: restore the newest ledger.json")
   })
 }
 

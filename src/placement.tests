@@ -36,6 +36,14 @@ test "each label gets its share" {
   expect sides[200..].count(side => side == :test) == 2
 }
 
+test "a common label doesn't drown out a rare one" {
+  // Testing on the group would take the oak from 10 short to 5, and the yew from its share to 2
+  // over.
+  settled: Map<Text, Tally> =
+    Map.of_pairs([("oak", Tally { train: 805, test: 190 }), ("yew", Tally { train: 6, test: 2 })])
+  expect place([group("a", [("oak", 5), ("yew", 2)])], settled, 20) == [:train]
+}
+
 test "new groups make up for what earlier versions lack" {
   short: Map<Text, Tally> = Map.of_pairs([("oak", Tally { train: 40 })])
   expect place(singles("oak", 10), short, 20).all(side => side == :test)
