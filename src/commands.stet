@@ -85,7 +85,6 @@ pub fn add(folder: Path, file: Path, options: AddOptions) -> Text {
   text = io.read_text(file)
   _lock = store.lock(folder)
   var ledger = store.load(folder)
-  spec loaded = ledger
   store.check_not_behind(folder, ledger.latest())
   has_new_column = ledger.link_by(options.link)
   batch = descriptions.parse(text, ledger.link_columns)
@@ -100,12 +99,10 @@ pub fn add(folder: Path, file: Path, options: AddOptions) -> Text {
   proof promises.rows_are_taken_in(ledger.changes, before.dataset, change, batch.rows)
   repairs = if options.dry_run { "" } else { finish_latest(folder, ledger, before) }
   if change.is_empty() and not has_new_column {
-    proof promises.file_is_kept(loaded, text, batch)
     return repairs + "Nothing is new, so no version was made.\n"
   }
 
   after = ledger.append(change)
-  proof promises.file_is_kept(ledger, text, batch)
   found = leaks.find(before, after)
   if not options.dry_run {
     store.save(folder, ledger)

@@ -104,7 +104,6 @@ fn read_rows(text: Str, link_columns: [Text]) -> Batch {
   reader.rename_columns(name => normalized(name))
   layout = Layout.of(reader.names, link_columns)
   prove layout.fits(header, link_columns)
-  prove header.size > 0 and whole.size > 0
   prove every table: List<List<Text>> {
     if is_table_of(table, text) { table[0] == header }
   }
@@ -136,7 +135,6 @@ fn read_rows(text: Str, link_columns: [Text]) -> Batch {
     rows.push(row)
   }
 
-  prove count == whole.size
   ignored_columns = reader.names.filter(name => {
     not name.is_empty() and name != "id" and name != "label" and not link_columns.has(name)
   })

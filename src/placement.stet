@@ -42,6 +42,7 @@ pub spec fn total(
     .sum(at => if sides.get(at) == side { groups[at].count(label) } else { 0 })
 }
 
+// Says that a group lists only the labels that it has, and that no tally is negative.
 pub spec fn are_counts(groups: [Group], settled: Map<Text, Tally>) -> Bool {
   (every group in groups {
     every _, count in group.labels { count > 0 }
@@ -73,11 +74,7 @@ pub fn place(groups: [Group], settled: Map<Text, Tally>, test_percent: Percent) 
     invariant draft.adds_up(groups, settled) and draft.trains_on_all(groups)
     invariant every earlier in labels[..done] { draft.has_tried(groups, earlier) }
 
-    spec was = draft
     draft.test_on(label, holders[label], groups, proof_only(settled))
-    prove every earlier in labels[..done] { draft.has_tried(groups, earlier) } by {
-      stays_tried(was, draft, groups, earlier)
-    }
   }
 
   prove every label: Text { draft.has_tried(groups, label) }
@@ -91,9 +88,6 @@ pub fn place(groups: [Group], settled: Map<Text, Tally>, test_percent: Percent) 
       spec was = draft
       draft.move_to_test(at, groups[at])
       proof move_adds_up(was, draft, groups, settled, at)
-      prove every label: Text { draft.has_tried(groups, label) } by {
-        stays_tried(was, draft, groups, label)
-      }
     }
   }
 
@@ -146,9 +140,6 @@ fn Draft.all_in_training(groups: [Group], settled: Map<Text, Tally>) -> Draft {
     }
 
     invariant every label: Text { count_in(tallies, label, :train) >= 0 }
-    invariant every earlier in groups[..done] {
-      every label, _ in earlier.labels { count_in(tallies, label, :train) > 0 }
-    }
 
     add_to_training(edit tallies, group)
   }

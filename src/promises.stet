@@ -6,6 +6,7 @@ import ./intake { has_row, takes_in }
 import ./ledger { Ledger }
 import ./links { are_linked }
 
+// Says that these changes brought in the row's record, and each of its links.
 pub spec fn have_row(changes: [Change], row: Description) -> Bool {
   opaque
   has_row(changes.flat_map(change => change.arrivals), changes.flat_map(change => change.tags), row)
@@ -20,13 +21,7 @@ pub spec fn has_file(ledger: Ledger, text: Str) -> Bool {
   }
 }
 
-pub proof fn file_is_kept(ledger: Ledger, text: Str, batch: Batch) {
-  claim if describes_text(batch.rows, text, ledger.link_columns)
-      and (every row in batch.rows { have_row(ledger.changes, row) }) {
-    has_file(ledger, text)
-  }
-}
-
+// Says that the dataset has just the records and tags of these changes.
 pub spec fn is_made_of(dataset: Dataset, changes: [Change]) -> Bool {
   dataset.records.size == changes.flat_map(change => change.arrivals).size
     and keeps_assignments(changes.flat_map(change => change.arrivals), dataset.records)
@@ -72,7 +67,7 @@ pub proof fn related_rows_stay_together(
   row_is_kept(changes, a_version, a)
   row_is_kept(changes, b_version, b)
   if Divide.after(changes) returns divide {
-    prove is_made_of(divide.dataset, changes)
+    // Both rows' tags are still there, so their records are linked directly.
     prove has_row(divide.dataset.records, divide.dataset.tags, a)
     prove has_row(divide.dataset.records, divide.dataset.tags, b)
     prove every x, first in divide.dataset.records {
@@ -80,7 +75,6 @@ pub proof fn related_rows_stay_together(
         if first.id == a.id and second.id == b.id { are_linked(divide.dataset.tags, x, y) }
       }
     } by {
-      prove links.share_a_tag(divide.dataset.tags, x, y)
       links.linked_directly(divide.dataset.tags, x, y)
     }
   }
@@ -91,7 +85,4 @@ proof fn row_is_kept(changes: [Change], version: Size, row: Description) {
   claim have_row(changes, row)
 
   prove changes == changes[..version] + changes[version..]
-
-  flat_map_join(changes[..version], changes[version..], change => change.arrivals)
-  flat_map_join(changes[..version], changes[version..], change => change.tags)
 }

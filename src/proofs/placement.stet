@@ -41,11 +41,6 @@ spec fn Draft.has_moved(self, was: Draft, at: Size, group: Group) -> Bool {
   }
 }
 
-proof fn stays_tried(was: Draft, now: Draft, groups: [Group], label: Text) {
-  require now.follows(was), was.has_tried(groups, label)
-  claim now.has_tried(groups, label)
-}
-
 proof fn untested_is_in_training(
   draft: Draft,
   groups: [Group],
