@@ -45,21 +45,24 @@ pub type Problem = no_such_version(version: Int, latest: Size) | damaged(Text)
 pub fn Ledger.new(test_percent: Percent, link_columns: [Text]) -> Ledger {
   claim result.is_sealed() and result.test_percent == test_percent and result.changes.is_empty()
 
-  var ledger = Ledger { test_percent, link_columns: [], seal: "" }
+  var ledger = Ledger { test_percent, link_columns: [], seal: seals.of(test_percent, [], [], []) }
   _ = ledger.link_by(link_columns)
   ledger
 }
 
 // Returns whether any of these columns is new. Earlier versions have no tags in it, so they stay.
 pub fn Ledger.link_by(edit self, columns: [Text]) -> Bool {
+  proved require @is_sealed()
   claim @is_sealed() and continues(self, old self) and @changes == old @changes
   claim result == (@link_columns != old @link_columns)
   claim every column in columns { @link_columns.has(normalized(column)) }
 
   count = @link_columns.size
   for column in columns { _ = @link_columns.push_unique(normalized(column)) }
+  if @link_columns.size == count { return false }
+
   @seal = @expected_seal()
-  @link_columns.size > count
+  true
 }
 
 pub fn Ledger.decode(saved: [u8]) -> Ledger {
