@@ -50,7 +50,9 @@ pub fn add(folder: Path, file: Path, options: AddOptions) -> Text {
       and last descriptions.parse(parsed, columns) returned batch
       and parsed == text
       and columns == now.link_columns
-      and last intake.plan(_, rows, policy) returned change
+      and last store.load returned was
+      and last intake.plan(known, rows, policy) returned change
+      and promises.is_made_of(known, was.changes)
       and rows == batch.rows
       and policy.test_percent == now.test_percent
       and now.changes.last() == change
@@ -60,7 +62,7 @@ pub fn add(folder: Path, file: Path, options: AddOptions) -> Text {
     every column in options.link { now.link_columns.has(normalized(column)) }
   }
 
-  // It reads the ledger under the lock, and builds on nothing that a power cut could still undo.
+  // It takes the lock before it reads the ledger, and doesn't succeed without a sync.
   claim before store.load(_) { store.lock returned _ }
   claim if succeeds and not options.dry_run { store.sync returned _ }
 
