@@ -19,10 +19,10 @@
 4. A test record is withdrawn only if it's linked to a training record, and I'm told when that happens.
 5. Two releases are never compared on a record that's known to be linked to what either was trained on.
 6. A label in a new group is always trained on, and it's tested too if one of its new groups can be
-   spared without leaving some label untrained.
+   spared without leaving some label untrained. `--trained` places no groups, so it tests nothing.
 7. A crash, a bad file or a second run at the same time never leaves half a version.
-8. Every record and link in a file that's accepted is in the ledger, and a damaged ledger is never
-   added to or used for a comparison.
+8. Every record and link in a file that's accepted is in the ledger, and a ledger that has been
+   damaged since it was sealed is never added to or used for a comparison.
 
 ## Other rules
 - Ids and labels are trimmed, and otherwise compared exactly. Column names and link values also
@@ -40,3 +40,5 @@
 - `add` writes the latest version's files again if one is missing. It doesn't check their contents.
 - `list` still prints from a damaged ledger, if that version's lists match their checksum.
 - A ledger from before there were seals is taken as it is, and is sealed when a version is next made.
+  Damage to its links before then can't be seen, but adding the old files again restores lost ones.
+  A release from before there were seals can't read a sealed ledger.

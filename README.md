@@ -73,23 +73,30 @@ The exit code is 1 if a command is refused or fails, and 2 for a wrong command l
 records, a command takes a few seconds and up to about 1.3 GB.
 
 ## What's proved, and what's tested
-Proved, for the lists that are worked out from any ledger:
-- An id that's on one version's training list is on no version's test list.
-- No record on a test list is linked to one on its training list, by a chain of any length.
-- A test record is withdrawn exactly if it's linked to a training record.
-- `add` saves every version that it read, unchanged, and a later ledger that gives an earlier
-  version's lists gives the same bytes.
-- Every record that `compare` picks is on both test lists, and has no known link to either training list.
+The proofs are about commands that finish, and rely on the claims of Stet's own libraries.
 
-Checked at run time: a version's lists are compared with their saved checksum whenever they're
-rebuilt, and a ledger that fails this is refused. `add`, `status` and `compare` also check the
-ledger's seal, a checksum of all that it holds, so they refuse one with a damaged link or setting.
+| Proved | Where the proof stops |
+|-|-|
+| Every record and link in a file that `add` accepts is in the ledger that it saves, or was there already. None is made up. | Which spellings count as the same link value is only tested. So are corrected labels, and which files are refused. |
+| An id that's on one version's training list is on no version's test list. | It's about one ledger. That `add` refuses an old copy is only tested. |
+| No record on a test list is linked to one on its training list, by a chain of any length. Two rows with the same link value are never on both, whichever files they came in. | A column links only the rows that were added since it was named. |
+| A test record is withdrawn exactly if it's linked to a training record, and a leak is found for each new withdrawal. | The chains, and printing and writing the leaks, are only tested. |
+| `add` keeps every version that it read, and the one that it makes can be rebuilt. A later ledger gives every version that an earlier one did, byte for byte. The text that's saved reads back as the same ledger. | That the CSV shows a list's ids and labels, and goes in the right file, is only tested. So is reading a ledger from before there were seals. |
+| `compare` picks exactly the records that are on both test lists and have no known link to either training list, once each. It refuses no versions that can be rebuilt. | The counts in its summary are only tested. |
+| Placing new groups leaves each of their labels trained on. It's tested too, unless each new group with that label has all that some label is trained on. | Forming those groups, counting the records that are already placed, and giving each record its group's side are only tested. |
 
-Only tested:
-- Reading descriptions into the ledger, reading the ledger back, and writing the lists as CSV.
-- Placing new groups, which covers rare labels and the test share.
-- The leak reports, and that `compare` leaves out no fair record.
+Checked at run time:
+- A version's lists are compared with their saved checksum whenever they're rebuilt, and a ledger
+  that fails this is refused.
+- `add`, `status` and `compare` also check the ledger's seal, a checksum of all that it holds, so they
+  refuse one with a damaged link or setting. The seal finds accidents, and won't stop a forger.
+
+Only tested, besides the above:
+- The test share, and that the rarest label chooses first.
+- That the seal notices damage. A test flips each bit of a small ledger in turn.
 - That a kill, a power cut, a failing disk or a second run leaves a whole version or none in the
   ledger. The next `add` writes any of its files that are missing.
+
+A slow model checks generated months, with every option of `add` and `compare`.
 
 NOTES.md has the open questions and the smaller rules.
