@@ -254,6 +254,15 @@ test "what's refused changes nothing" with scenarios {
   })
 }
 
+test "two files that were joined with their headers are refused" with scenarios {
+  with_january(() => {
+    // Read by the first header, x's plant and visit would be swapped, and it would have no links.
+    write_file("both", february + "id,label,visit,plant\nx,oak,v1,p1\n")
+    expect run_command("add both")
+      == refusal("line 5: this is a second header; add each file by itself")
+  })
+}
+
 test "a wrong command line exits with 2" with scenarios {
   with_tool(() => {
     for command in [
