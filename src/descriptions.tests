@@ -1,3 +1,5 @@
+import random
+
 fn read(text: Str) -> Batch { parse(text, ["plant", "visit"]) }
 
 test "columns are found by name, and link values are normalized" {
@@ -50,6 +52,39 @@ test "a bad row is refused with its line" {
     kind: :duplicate_column,
     ..,
   })
+}
+
+fn refusal(text: Str) -> Text? {
+  _ = read(text) catch problem { return problem.message() }
+  none
+}
+
+// The header of another export, in any order and spelling. It may lack one of the link columns.
+fn draw_header(edit rng: random.Rng) -> Text {
+  var names: List<Text> = ["id", "label", "plant", "visit", "notes"]
+  if rng.below(2) == 0 { names[2 + rng.below(2)] = "site" }
+  rng.shuffle(edit names)
+  for edit name in names {
+    if rng.below(2) == 0 { name = name.upper_ascii() }
+    if rng.below(2) == 0 { name = " {name}\u{a0}" }
+  }
+
+  (if rng.below(2) == 0 { "\u{feff}" } else { "" }) + names.join(",")
+}
+
+test "no header is read as a record, wherever it is" (seed: u64) {
+  var rng = random.new(seed)
+  var lines = List.filled_by(rng.below(4), at => "r{at},oak,p,v,")
+  at = rng.below(lines.size + 1)
+  lines.insert(at, draw_header(edit rng))
+  expect refusal("id,label,plant,visit,notes\n" + lines.join("\n"))
+    == "line {at + 2}: this is a second header; add each file by itself"
+}
+
+test "a record that only resembles a header is read" {
+  // The first is a picture of a plant's label, from Indonesia.
+  row = each("r1,label,p,v,ID", "r1,label,plant,visit,", "id,oak,plant,visit,")
+  expect read("id,label,plant,visit,country\n{row}\n").rows.size == 1
 }
 
 test "each placeholder that the README names is refused, in any link column" {
