@@ -28,6 +28,7 @@
 - Ids and labels are trimmed, and otherwise compared exactly. Column names and link values also
   ignore case, and how an accent was typed.
 - A row whose cells are all blank is skipped. Any other bad row refuses the whole file.
+- A row is refused as a second header if it has `id`, `label` and a link column's name in any cells.
 - Leaving a record or a link value out of a later file doesn't remove it.
 - A label is for the whole record, so two rows of a file that disagree are refused, even with `--relabel`.
 - A list is in order of arrival, and by id within a version. The order of a file's rows never matters.

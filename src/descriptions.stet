@@ -12,6 +12,7 @@ pub data Batch { rows: List<Description>, ignored_columns: List<Text> }
 pub type Problem =
   | malformed(csv.ParseError)
   | missing_column(Text)
+  | second_header(line: Size)
   | empty_cell(line: Size, column: Text)
   | placeholder(line: Size, column: Text, value: Text)
 
@@ -19,6 +20,7 @@ pub fn Problem.message(self) -> Text {
   match self {
     :malformed(error) => "line {error.line}: {error.kind.message()}"
     :missing_column(name) => "there's no column called '{name}'"
+    :second_header(line) => "line {line}: this is a second header; add each file by itself"
     :empty_cell(line, column) => "line {line}: the {column} is empty"
     :placeholder(line, column, value) => "line {line}: '{value}' would link every record whose {column} is unknown; leave the cell empty"
   }
@@ -126,6 +128,7 @@ fn read_rows(text: Str, link_columns: [Text]) -> Batch {
 
     spec count += 1
     if reader.row.all(cell => cell.is_blank()) { continue }  // Spreadsheets end with such rows.
+    if is_header(reader.row, link_columns) { fail Problem.second_header(reader.line) }
 
     row = layout.describe(reader.line, reader.row, link_columns)
     prove describes(row, header, reader.row, link_columns) by {
@@ -140,6 +143,18 @@ fn read_rows(text: Str, link_columns: [Text]) -> Batch {
   })
 
   Batch { rows, ignored_columns }
+}
+
+// Joining two files leaves the second one's header among the rows, with any byte-order mark. Its
+// columns may be in another order, so the rows below it can't be trusted.
+fn is_header(cells: [Text], link_columns: [Text]) -> Bool {
+  has_name(cells, "id")
+    and has_name(cells, "label")
+    and link_columns.any(column => has_name(cells, column))
+}
+
+fn has_name(cells: [Text], name: Str) -> Bool {
+  cells.any(cell => normalized(cell.trim_prefix("\u{feff}")) == name)
 }
 
 // Where the columns are.
