@@ -336,6 +336,19 @@ test "a ledger that has forgotten a version isn't added to" with scenarios {
   })
 }
 
+test "a ledger that has forgotten a leak isn't used for a comparison or a status" with scenarios {
+  with_january(() => {
+    _ = output_of("add feb")
+    backup = read_file("split/ledger.json") else panic("February is saved")
+    write_file("march", header + "h1,orchid,p5,v4\n")
+    expect output_of("add march").contains("\n  d1 -[plant=p5]- h1 -[visit=v4]- c1\n")
+    write_file("split/ledger.json", backup)
+    expect run_command(each("compare 1 2", "status"))
+      == refusal("the ledger is older than the folder v3 beside it: restore the newest ledger.json")
+    expect read_file("split/v2/test.csv") == output_of("list 2 test")
+  })
+}
+
 test "any newer folder shows that the ledger is an old copy" with scenarios {
   with_january(() => {
     write_file("split/v7/train.csv", "id,label\n")
