@@ -13,8 +13,8 @@ import ./store
 // Only `add` replaces the ledger, and its claim says how.
 claim never uses store.save except [commands.add]
 
-// Nothing but printing a list may do without the seal.
-claim never uses ledger.Ledger.decode_unchecked except [ledger.Ledger.decode, store.load_list]
+// Nothing but printing a list may do without the checks for a damaged ledger and an old copy.
+claim never uses ledger.Ledger.decode_unchecked except [store.load, store.load_list]
 
 // Assigns a growing dataset's records to training and test sets, permanently.
 data Options {

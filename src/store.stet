@@ -16,6 +16,8 @@ fn ledger_path(folder: Path) -> Path { "{folder}/ledger.json" }
 
 fn version_path(folder: Path, version: Int) -> Path { "{folder}/v{version}" }
 
+fn version_of(name: Str) -> Int? { name.strip_prefix("v")?.to_int() }
+
 pub fn create(folder: Path, ledger: Ledger) {
   proved require ledger.is_sealed()
 
@@ -34,7 +36,16 @@ fn read_ledger(folder: Path) -> List<u8> {
   io.read(ledger_path(folder)) catch io.Error { reason: :missing, .. } { fail Problem.no_split }
 }
 
-pub fn load(folder: Path) -> Ledger { Ledger.decode(read_ledger(folder)) }
+pub fn load(folder: Path) -> Ledger {
+  // The ledger has every version that has a folder beside it.
+  claim if succeeds {
+    last io.list_names(listed) returned names and listed == folder and every name in names {
+      if version_of(name) is some(version) { version <= result.changes.size }
+    }
+  }
+
+  Ledger.decode(read_ledger(folder))
+}
 
 // A version's lists have their own checksum, so damage elsewhere doesn't stop them being
 // reproduced.
@@ -55,7 +66,7 @@ pub fn save(folder: Path, ledger: Ledger) {
 // If the ledger was put back from an older copy, it has forgotten what later versions trained on.
 pub fn check_not_behind(folder: Path, latest: Int) {
   for name in io.list_names(folder) {
-    if name.strip_prefix("v")?.to_int() is some(version) and version > latest {
+    if version_of(name) is some(version) and version > latest {
       fail Problem.ledger_is_behind(version)
     }
   }
