@@ -37,7 +37,8 @@
 - A chain in a leak report shows its first eight links, and then how many more there are.
 - `compare` prints the latest labels, or those of `--as-of`. It keeps a record whose label only one
   release was trained on, and says how many there are.
-- `add` refuses to run if a folder such as v7 is newer than the ledger, which must then be an old copy.
+- `add`, `status` and `compare` refuse to run if a folder such as v7 is newer than the ledger, which
+  must then be an old copy. `list` still prints the versions that it has.
 - `add` writes the latest version's files again if one is missing. It doesn't check their contents.
 - `list` still prints from a damaged ledger, if that version's lists match their checksum.
 - A ledger from before there were seals is taken as it is, and is sealed when a version is next made.

@@ -87,7 +87,6 @@ pub fn add(folder: Path, file: Path, options: AddOptions) -> Text {
   text = io.read_text(file)
   _lock = store.lock(folder)
   var ledger = store.load(folder)
-  store.check_not_behind(folder, ledger.latest())
   has_new_column = ledger.link_by(options.link)
   batch = descriptions.parse(text, ledger.link_columns)
   before = ledger.divide_at(ledger.latest())

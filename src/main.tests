@@ -249,7 +249,10 @@ test "what's refused changes nothing" with scenarios {
     )
     expect run_command("add none") == refusal(`"none": no such file or folder`)
     expect run_command("init --link plant") == refusal("there's already a split in split")
-    expect run_command("-d x add jan") == refusal("there's no split in x: start one with `init`")
+    for command in ["-d x add jan", "-d x status", "-d x compare 1 1"] {
+      expect run_command(command) == refusal("there's no split in x: start one with `init`")
+    }
+
     expect read_file("split/ledger.json") == saved
   })
 }
@@ -305,6 +308,8 @@ test "two commands at once act as if one ran after the other" with scenarios {
     ("add feb", "add march"),
     ("add feb", "list 2 test"),
     ("list 2 test", "add feb"),
+    ("status", "add feb"),
+    ("compare 1 1", "add feb"),
     ("-d new init --link plant", "-d new init --link visit"),
   )
   with_january(() => {

@@ -36,6 +36,8 @@ fn read_ledger(folder: Path) -> List<u8> {
   io.read(ledger_path(folder)) catch io.Error { reason: :missing, .. } { fail Problem.no_split }
 }
 
+// Refuses a ledger that was put back from an older copy, which has forgotten what later versions
+// trained on and the leaks that they found.
 pub fn load(folder: Path) -> Ledger {
   // The ledger has every version that has a folder beside it.
   claim if succeeds {
@@ -44,7 +46,16 @@ pub fn load(folder: Path) -> Ledger {
     }
   }
 
-  Ledger.decode(read_ledger(folder))
+  // The names are read first, or a version that another run has just made would look forgotten.
+  beside = io.list_names(folder) catch io.Error { reason: :missing, .. } { fail Problem.no_split }
+  ledger = Ledger.decode(read_ledger(folder))
+  for name in beside {
+    if version_of(name) is some(version) and version > ledger.latest() {
+      fail Problem.ledger_is_behind(version)
+    }
+  }
+
+  ledger
 }
 
 // A version's lists have their own checksum, so damage elsewhere doesn't stop them being
@@ -61,15 +72,6 @@ pub fn save(folder: Path, ledger: Ledger) {
   }
 
   io.save(ledger_path(folder), ledger.encode())
-}
-
-// If the ledger was put back from an older copy, it has forgotten what later versions trained on.
-pub fn check_not_behind(folder: Path, latest: Int) {
-  for name in io.list_names(folder) {
-    if version_of(name) is some(version) and version > latest {
-      fail Problem.ledger_is_behind(version)
-    }
-  }
 }
 
 // A run that was killed may have left its last renames in memory only. Nothing may be built on
