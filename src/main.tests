@@ -331,6 +331,19 @@ test "the next add writes a version's missing files, and reports its leaks" with
   })
 }
 
+test "an add whose report was lost tells of its leaks when it's run again" with scenarios {
+  with_january(() => {
+    process = start_command("add feb")
+    process.close_output()
+    expect process.wait_for_exit(1m) == 141
+    expect output_of("add feb")
+      == "Nothing is new, so no version was made.\n"
+        + "Leaks that version 2 found: 2 test records withdrawn\n"
+        + "  b1 -[visit=v2]- e1 -[plant=p2]- a3\n"
+        + "  b2 -[plant=p3]- b1 -[visit=v2]- e1 -[plant=p2]- a3\n"
+  })
+}
+
 test "a ledger that has forgotten a version isn't added to" with scenarios {
   with_january(() => {
     backup = read_file("split/ledger.json") else panic("January is saved")
