@@ -33,7 +33,11 @@ data Release {
   train: Set<Text> = Set(),
   test: Set<Text> = Set(),
   withdrawn: Set<Text> = Set(),
+  // What `add` prints if a file has nothing new. It can't know that its last report was seen.
+  recap: Text = nothing_new,
 }
+
+const nothing_new = "Nothing is new, so no version was made.\n"
 
 fn cell(value: Value?) -> Text {
   if value is some(number) { "{number}" } else { "" }
@@ -178,6 +182,12 @@ fn check_leaks(before: Release, after: Release, leaks_file: Str, report: Str) {
   }
 }
 
+// A repeat tells of just the leaks that the version's own report did.
+fn recap_of(version: Int, report: Str) -> Text {
+  (_, some(told)) = report.cut_text("New leaks: ") else return nothing_new
+  "{nothing_new}Leaks that version {version} found: {told.cut_text("Columns that").0}"
+}
+
 // Adds the month's file. Options that have to be refused are tried first, and then put right.
 fn add_month(month: Month, entries: [Entry], before: Release) -> (Text, AddOptions) {
   io.save("month.csv", "id,label,plant,visit,hash\n" + entries.map(entry => entry.line).join(""))
@@ -250,7 +260,7 @@ fn check_months(months: [Month], percent: Percent) {
     after.has_hash = before.has_hash or month.link_hash
     for entry in entries { after.labels[entry.id] = entry.label }
     if not has_news(entries, before) and after.has_hash == before.has_hash {
-      expect report == "Nothing is new, so no version was made.\n"
+      expect report == before.recap
       continue
     }
 
@@ -262,6 +272,8 @@ fn check_months(months: [Month], percent: Percent) {
     after.expect_list(file(version, "withdrawn"), after.withdrawn)
     check_month(before, after)
     check_leaks(before, after, file(version, "leaks"), report)
+    after.recap = recap_of(version, report)
+    expect add("split", "month.csv", AddOptions { ..options, trained: false }) == after.recap
     if options.trained {
       expect entries.all(entry => after.train.has(entry.id))
     } else {
