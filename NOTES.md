@@ -39,6 +39,7 @@
   release was trained on, and says how many there are.
 - `add`, `status` and `compare` refuse to run if a folder such as v7 is newer than the ledger, which
   must then be an old copy. `list` still prints the versions that it has.
+- If a file has nothing new, `add` tells of the latest version's leaks again, in case that report was lost.
 - `add` writes the latest version's files again if one is missing. It doesn't check their contents.
 - `list` still prints from a damaged ledger, if that version's lists match their checksum.
 - A ledger from before there were seals is taken as it is, and is sealed when a version is next made.

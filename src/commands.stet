@@ -100,7 +100,9 @@ pub fn add(folder: Path, file: Path, options: AddOptions) -> Text {
   proof promises.rows_are_taken_in(ledger.changes, before.dataset, change, batch.rows)
   repairs = if options.dry_run { "" } else { finish_latest(folder, ledger, before) }
   if change.is_empty() and not has_new_column {
-    return repairs + "Nothing is new, so no version was made.\n"
+    // The run that made the latest version may have stopped before it told of its leaks.
+    untold = if repairs.is_empty() { latest_leaks(ledger, before) } else { [] }
+    return repairs + reports.nothing_new(ledger.latest(), untold, leaks_shown)
   }
 
   after = ledger.append(change)
@@ -126,9 +128,14 @@ fn finish_latest(folder: Path, ledger: Ledger, latest: Divide) -> Text {
   store.sync(folder, version)
   if version == 0 or store.has_files(folder, version) { return "" }
 
-  found = leaks.find(ledger.divide_at(version - 1), latest)
+  found = latest_leaks(ledger, latest)
   store.write_files(folder, version, latest, found)
   "Wrote the missing files of version {version}\n" + reports.new_leaks(found, leaks_shown)
+}
+
+fn latest_leaks(ledger: Ledger, latest: Divide) -> List<leaks.Leak> {
+  if ledger.latest() == 0 { return [] }
+  leaks.find(ledger.divide_at(ledger.latest() - 1), latest)
 }
 
 pub fn list(folder: Path, version: Int, standing: Standing) -> Text {

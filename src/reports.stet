@@ -36,11 +36,20 @@ pub fn ignored_columns(names: [Text]) -> Text {
   "Columns that don't link records: {printable(names.join(", "))}\n"
 }
 
-// Shows at most `limit` of them.
 pub fn new_leaks(found: [Leak], limit: Size) -> Text {
-  if found.is_empty() { return "No new leaks\n" }
+  if found.is_empty() { "No new leaks\n" } else { "New leaks: {withdrawals(found, limit)}" }
+}
 
-  var text = "New leaks: {found.size.with_noun("test record", "test records")} withdrawn\n"
+// `found` has the leaks of the latest version.
+pub fn nothing_new(latest: Int, found: [Leak], limit: Size) -> Text {
+  text = "Nothing is new, so no version was made.\n"
+  if found.is_empty() { return text }
+  "{text}Leaks that version {latest} found: {withdrawals(found, limit)}"
+}
+
+// Shows at most `limit` of them.
+fn withdrawals(found: [Leak], limit: Size) -> Text {
+  var text = "{found.size.with_noun("test record", "test records")} withdrawn\n"
   for leak in found.first_items(limit) { text.add("  {printable(leak.chain)}\n") }
   if found.size > limit { text.add("  and {found.size - limit} more, in leaks.csv\n") }
   text
