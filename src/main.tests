@@ -266,6 +266,15 @@ test "two files that were joined with their headers are refused" with scenarios 
   })
 }
 
+test "a spreadsheet's failed lookups don't cost the test set" with scenarios {
+  with_january(() => {
+    write_file("sheet", header + "x,oak,p1,#N/A\ny,oak,p3,#N/A\nz,orchid,p5,#N/A\n")
+    expect run_command("add sheet") == refusal(
+      "line 2: '#N/A' would link every record whose visit is unknown; leave the cell empty"
+    )
+  })
+}
+
 test "a wrong command line exits with 2" with scenarios {
   with_tool(() => {
     for command in [
