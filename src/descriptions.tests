@@ -87,14 +87,32 @@ test "a record that only resembles a header is read" {
   expect read("id,label,plant,visit,country\n{row}\n").rows.size == 1
 }
 
-test "each placeholder that the README names is refused, in any link column" {
-  cell = each("NA", "n/a", "NaN", "null", "none", "unknown", "-", "?", " N/A ", "Unknown")
+fn expect_placeholder(cell: Str) {
   expect read("id,label,plant,visit\na,oak,{cell},v\n") fails :placeholder(2, "plant", _)
   expect read("id,label,plant,visit\na,oak,p,{cell}\n") fails :placeholder(2, "visit", _)
 }
 
+test "each placeholder that the README names is refused, in any link column" {
+  cell = each("NA", "n/a", "NaN", "null", "none", "unknown", "-", "?", " N/A ", "Unknown")
+  expect_placeholder(cell)
+}
+
+// What each kind of program writes where it has no value.
+table Exporter | marks: Str {
+  excel        | "#N/A #REF! #VALUE! #NAME? #DIV/0! #NULL! #NUM! #SPILL! #CALC!"
+  sheets       | "#N/A #ERROR!"
+  r            | "NA <NA> NaN NULL"
+  pandas       | "nan <NA> None"
+  database     | `NULL \N`
+  javascript   | "null undefined NaN"
+}
+
+test "no common export's mark for a missing value links records" {
+  for mark in each(Exporter.all).marks.words() { expect_placeholder(mark) }
+}
+
 test "a value that only resembles a placeholder is a link" {
-  cell = each("0", "n", "na1", "-1", "unknown plant 7")
+  cell = each("0", "n", "na1", "-1", "unknown plant 7", "#12", "#a7", "p7?")
   expect read("id,label,plant,visit\na,oak,{cell},\n").rows[0].links == [("plant", "{cell}")]
 }
 
