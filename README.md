@@ -45,7 +45,8 @@ Records are linked if they have the same value in the same link column, so a val
 across the whole dataset: number visits once, and not afresh each month.
 
 - Leave a link cell empty if it's unknown. `NA`, `n/a`, `NaN`, `null`, `none`, `unknown`, `-` and `?`
-  are refused, since they would link unrelated records for good.
+  are refused, since they would link unrelated records for good. So are `<NA>`, `\N`, `undefined`,
+  and a spreadsheet's errors, such as `#N/A` and `#REF!`.
 - To give a record several values, as for a picture of two plants, repeat its row.
 - A file may have just the new records, or all of them. A known record that's described again gains
   any new links. If a file has nothing new, no version is made.

@@ -28,7 +28,26 @@ pub fn Problem.message(self) -> Text {
 
 // What exports write for a missing value. Links are permanent, so taking one of these as a plant's
 // name could cost the whole test set.
-const placeholders: List<Text> = ["na", "n/a", "nan", "null", "none", "unknown", "-", "?"]
+const placeholders: List<Text> = [
+  "na",
+  "n/a",
+  "#n/a",
+  "<na>",
+  "nan",
+  "null",
+  `\n`,
+  "none",
+  "undefined",
+  "unknown",
+  "-",
+  "?",
+]
+
+fn is_placeholder(value: Str) -> Bool {
+  // A formula that fails leaves a cell such as #REF! or #NAME?.
+  is_formula_error = value.starts_with("#") and (value.ends_with("!") or value.ends_with("?"))
+  is_formula_error or placeholders.has(value)
+}
 
 // The form in which column names and link values are compared. A link that's missed is a leak, so
 // "P12" and " p12" have to match.
@@ -193,7 +212,7 @@ fn Layout.describe(self, line: Size, cells: [Text], link_columns: [Text]) -> Des
 
     cell = cells[@links[at]]
     value = normalized(cell)
-    if placeholders.has(value) { fail Problem.placeholder(line, column, cell) }
+    if is_placeholder(value) { fail Problem.placeholder(line, column, cell) }
     if not value.is_empty() { links.push((column, value)) }
   }
 
