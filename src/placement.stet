@@ -67,14 +67,20 @@ pub fn place(groups: [Group], settled: Map<Text, Tally>, test_percent: Percent) 
 
   var draft = Draft.all_in_training(groups, settled)
   order = shuffled(groups)
-  holders = find_holders(groups, order)
+  holders = find_holders(groups, smallest_first(groups, order))
   labels = holders.keys().sorted_by(label => (holders[label].size, label[..]))
   prove every label, _ in holders { labels.has(label) }
+  prove every at in order {
+    every label, _ in groups[at].labels { labels.has(label) }
+  }
+
+  var needed = Set<Size>()
   for done, label in labels {
     invariant draft.adds_up(groups, settled) and draft.trains_on_all(groups)
+    invariant draft.needs(groups, needed)
     invariant every earlier in labels[..done] { draft.has_tried(groups, earlier) }
 
-    draft.test_on(label, holders[label], groups, proof_only(settled))
+    draft.test_on(label, holders[label], edit needed, groups, proof_only(settled))
   }
 
   prove every label: Text { draft.has_tried(groups, label) }
@@ -124,6 +130,14 @@ fn shuffled(groups: [Group]) -> List<Size> {
   order
 }
 
+// The smallest group costs the least training material. Groups of one size stay in this order.
+fn smallest_first(groups: [Group], order: [Size]) -> List<Size> {
+  claim every at in order { result.has(at) }
+
+  sizes = groups.map(group => group.labels.values().sum())
+  order.sorted_by(at => sizes[at])
+}
+
 type Draft { sides: List<Side>, tallies: Map<Text, Tally> }
 
 fn Draft.all_in_training(groups: [Group], settled: Map<Text, Tally>) -> Draft {
@@ -156,34 +170,42 @@ fn add_to_training(edit tallies: Map<Text, Tally>, group: Group) {
   for label, count in group.labels { tallies.get_or_insert(label, Tally {}).train += count }
 }
 
-// Gives a label a test group, if it has none and one of its holders can be spared.
+// If a label has no test group, gives it the first of its holders that can be spared. Training only
+// shrinks, so one that can't is `needed` for good, and isn't weighed again for each of its labels.
 fn Draft.test_on(
   edit self,
   label: Text,
   holders: [Size],
+  edit needed: Set<Size>,
   groups: [Group],
   settled: ProofOnly<Map<Text, Tally>>,
 ) {
   proved require are_counts(groups, settled)
     and @adds_up(groups, settled)
     and @trains_on_all(groups)
+    and @needs(groups, needed)
   proved require every at in holders { at < groups.size and groups[at].labels.has(label) }
   proved require every at, group in groups {
     if group.labels.has(label) { holders.has(at) }
   }
 
   claim @adds_up(groups, settled) and @trains_on_all(groups) and @has_tried(groups, label)
-  claim @follows(old self)
+  claim @follows(old self) and @needs(groups, needed)
 
   if @tallies[label].test > 0 { return }
 
-  // The smallest group costs the least training material.
-  movable = holders.filter(at => @can_spare(groups[at]))
-  if movable.min_by(at => groups[at].labels.values().sum()) is some(at) {
-    spec was = self
-    proof untested_is_in_training(self, groups, settled, label, at)
-    @move_to_test(at, groups[at])
-    proof move_adds_up(was, self, groups, settled, at)
+  for done, at in holders {
+    invariant @needs(groups, needed) and every tried in holders[..done] { needed.has(tried) }
+
+    if not needed.has(at) and @can_spare(groups[at]) {
+      spec was = self
+      proof untested_is_in_training(self, groups, settled, label, at)
+      @move_to_test(at, groups[at])
+      proof move_adds_up(was, self, groups, settled, at)
+      return
+    }
+
+    _ = needed.add(at)
   }
 }
 

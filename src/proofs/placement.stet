@@ -19,6 +19,10 @@ spec fn Draft.spares(self, group: Group) -> Bool {
   every label, count in group.labels { count_in(@tallies, label, :train) > count }
 }
 
+spec fn Draft.needs(self, groups: [Group], needed: Set<Size>) -> Bool {
+  every at in needed { at < groups.size and not @spares(groups[at]) }
+}
+
 // Says that a label is tested, or that none of its groups can be spared.
 spec fn Draft.has_tried(self, groups: [Group], label: Text) -> Bool {
   count_in(@tallies, label, :test) > 0 or every group in groups {
