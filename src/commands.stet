@@ -55,6 +55,7 @@ pub fn add(folder: Path, file: Path, options: AddOptions) -> Text {
       and promises.is_made_of(known, was.changes)
       and rows == batch.rows
       and policy.test_percent == now.test_percent
+      and (policy.is_trained, policy.may_relabel) == (options.trained, options.relabel)
       and now.changes.last() == change
   }
 
@@ -139,6 +140,12 @@ fn latest_leaks(ledger: Ledger, latest: Divide) -> List<leaks.Leak> {
 }
 
 pub fn list(folder: Path, version: Int, standing: Standing) -> Text {
+  // It prints the list that was asked for, as the ledger rebuilds it.
+  claim if succeeds {
+    last Ledger.decode_unchecked returned ledger
+      and result == lists.render(ledger.divide_at(version), standing)
+  }
+
   store.load_list(folder, version, standing)
 }
 
