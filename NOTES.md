@@ -6,11 +6,28 @@
 - **What is a fair comparison?** Here it uses the records that are on both releases' test lists and
   aren't linked to anything that either was trained on. Links found after both releases count too.
 - **Which wins, rare labels or the size of the test set?** Rare labels do, and training comes first:
-  a new group that has all of some label is trained on. So with few groups, the test set can be well
-  over or under its share. Links outrank both: a new label that arrives linked only to test records
-  is tested, and isn't trained on until another group brings it.
+  a new group that has all of some label is trained on. So the test set can be well over or under its
+  share, if there are few groups or many rare labels. A visit of 1,001 pictures is tested for the sake
+  of its one orchid, even if that leaves three to train on. The alternative is a cap on the test set.
+  Links outrank both: a new label that arrives linked only to test records is tested, and isn't
+  trained on until another group brings it.
 - **Can a wrong link be taken back?** No. The spec has no way to, and doing so could put a record
   that's related to training material back on the test list.
+- **Are `12` and `12.0` the same plant?** No, and nor are `007` and `7`, or `p1` and `p1;p2`. An export
+  that rewrites numbers can so put a training plant on the test list, with no warning. Nor are two
+  ids the same if their accents were typed differently. The alternative is to match or refuse such
+  values, which would merge plots 1.1 and 1.10.
+- **Must old records be described again when `--link` names a new column?** No. Until they are, a
+  copy of a training picture can be tested though both files gave its hash, with no warning. The
+  alternative is to refuse `--link` unless its file has every known record.
+- **Should the ledger be checked against the lists beside it?** Only the folders' names are. So a
+  ledger from another copy of the split, with as many versions, is accepted, and can test a record
+  that v2/train.csv has. A list that was cut short isn't noticed either. The alternative is to compare
+  the latest lists with their checksum, which would also refuse ones that a spreadsheet had saved.
+  An old ledger can't be noticed at all once the newer folders are gone.
+- **Should odd but valid CSV be refused?** It isn't. A file that's cut short in its last cell gives a
+  wrong link, and two cells that hold just a `"` make one cell of the rows between them. The alternative
+  is to require a final line break, and to refuse one inside a cell.
 
 ## Rules that must always hold
 1. A record that has ever been in training never enters a test set.
@@ -27,7 +44,8 @@
 ## Other rules
 - Ids and labels are trimmed, and otherwise compared exactly. Column names and link values also
   ignore case, and how an accent was typed.
-- A row whose cells are all blank is skipped. Any other bad row refuses the whole file.
+- An empty line is skipped, and so is a row that has a blank cell for each column. Any other bad row
+  refuses the whole file.
 - A row is refused as a second header if it has `id`, `label` and a link column's name in any cells.
 - Leaving a record or a link value out of a later file doesn't remove it.
 - A label is for the whole record, so two rows of a file that disagree are refused, even with `--relabel`.
@@ -35,6 +53,7 @@
 - The test share is aimed at for each label over the whole dataset, not counting withdrawn records.
   So new groups make up for withdrawals. The share can't be changed after `init`.
 - A chain in a leak report shows its first eight links, and then how many more there are.
+- `status` names today's link columns, even for a version from before one of them was added.
 - `compare` prints the latest labels, or those of `--as-of`. It keeps a record whose label only one
   release was trained on, and says how many there are.
 - `add`, `status` and `compare` refuse to run if a folder such as v7 is newer than the ledger, which

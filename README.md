@@ -42,7 +42,8 @@ February's e1 shows a training plant on a test visit, so `add` reports:
 ## Input
 A UTF-8 CSV file with the columns `id`, `label` and every link column. Other columns are ignored.
 Records are linked if they have the same value in the same link column, so a value has to be unique
-across the whole dataset: number visits once, and not afresh each month.
+across the whole dataset: number visits once, and not afresh each month. Write it the same way each
+time, apart from case, since `12` and `12.0` aren't linked.
 
 - Leave a link cell empty if it's unknown. `NA`, `n/a`, `NaN`, `null`, `none`, `unknown`, `-` and `?`
   are refused, since they would link unrelated records for good. So are `<NA>`, `\N`, `undefined`,
@@ -50,6 +51,7 @@ across the whole dataset: number visits once, and not afresh each month.
 - To give a record several values, as for a picture of two plants, repeat its row.
 - A file may have just the new records, or all of them. A known record that's described again gains
   any new links. If a file has nothing new, no version is made.
+- A file has one header. Two files that were joined with `cat` are refused.
 
 | Option of `add` | Use it to |
 |-|-|
@@ -71,7 +73,7 @@ what either release was trained on. Its answer can shrink as links are found, an
 repeats an earlier one.
 
 The exit code is 1 if a command is refused or fails, and 2 for a wrong command line. With a million
-records, a command takes a few seconds and up to about 1.3 GB.
+records, a command takes a few seconds and about 1.5 GB.
 
 ## What's proved, and what's tested
 The proofs are about commands that finish, and rely on the claims of Stet's own libraries.
@@ -79,11 +81,12 @@ The proofs are about commands that finish, and rely on the claims of Stet's own 
 | Proved | Where the proof stops |
 |-|-|
 | Every record and link in a file that `add` accepts is in the ledger that it saves, or was there already. None is made up. | Which spellings count as the same link value is only tested. So are corrected labels, and which files are refused. |
-| An id that's on one version's training list is on no version's test list. | It's about one ledger. That `add` refuses an old copy is only tested. |
+| An id that's on one version's training list is on no version's test list. | It's about one ledger, and ids that are spelled exactly alike. |
+| `add`, `status` and `compare` refuse a ledger that has a later version's folder beside it. | Only the folders' names are read, so a ledger from another copy of the split can pass. Reading the number in a name is only tested. |
 | No record on a test list is linked to one on its training list, by a chain of any length. Two rows with the same link value are never on both, whichever files they came in. | A column links only the rows that were added since it was named. |
-| A test record is withdrawn exactly if it's linked to a training record, and a leak is found for each new withdrawal. | The chains, and printing and writing the leaks, are only tested. |
-| `add` keeps every version that it read, and the one that it makes can be rebuilt. A later ledger gives every version that an earlier one did, byte for byte. The text that's saved reads back as the same ledger. | That the CSV shows a list's ids and labels, and goes in the right file, is only tested. So is reading a ledger from before there were seals. |
-| `compare` picks exactly the records that are on both test lists and have no known link to either training list, once each. It refuses no versions that can be rebuilt. | The counts in its summary are only tested. |
+| A test record is withdrawn exactly if it's linked to a training record, and a leak is found for each new withdrawal. | The chains, and that `add` prints and writes those leaks, are only tested. |
+| `add` keeps every version that it read, and the one that it makes can be rebuilt. A later ledger gives every version that an earlier one did, byte for byte, and `list` prints the one that's asked for. The text that's saved reads back as the same ledger. | That the CSV shows a list's ids and labels, and goes in the right file, is only tested. So is reading a ledger from before there were seals. |
+| `compare` picks exactly the records that are on both test lists and have no known link to either training list, once each. | The counts in its summary, and when it refuses to run, are only tested. |
 | Placing new groups leaves each of their labels trained on. It's tested too, unless each new group with that label has all that some label is trained on. | Forming those groups, counting the records that are already placed, and giving each record its group's side are only tested. |
 
 Checked at run time:
