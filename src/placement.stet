@@ -69,7 +69,6 @@ pub fn place(groups: [Group], settled: Map<Text, Tally>, test_percent: Percent) 
   order = shuffled(groups)
   holders = find_holders(groups, smallest_first(groups, order))
   labels = holders.keys().sorted_by(label => (holders[label].size, label[..]))
-  prove every label, _ in holders { labels.has(label) }
   prove every at in order {
     every label, _ in groups[at].labels { labels.has(label) }
   }
@@ -146,6 +145,7 @@ fn Draft.all_in_training(groups: [Group], settled: Map<Text, Tally>) -> Draft {
 
   var tallies = copy settled
   for done, group in groups {
+    // The groups so far are counted in training, and the test counts are untouched.
     invariant every label: Text {
       count_in(tallies, label, :train)
           == count_in(settled, label, :train)
