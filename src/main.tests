@@ -1,7 +1,7 @@
 // These tests run the real main on a simulated machine.
 import server/scenarios {
-  CommandResult, check_all_or_nothing, check_concurrent, main_host, read_file, run_command,
-  start_command, write_file,
+  CommandResult, check_all_or_nothing, check_concurrent, main_host, read_file, remove_file,
+  run_command, start_command, write_file,
 }
 
 const header = "id,label,plant,visit\n"
@@ -381,6 +381,41 @@ test "any newer folder shows that the ledger is an old copy" with scenarios {
     write_file("split/v7/train.csv", "id,label\n")
     expect run_command("add feb")
       == refusal("the ledger is older than the folder v7 beside it: restore the newest ledger.json")
+  })
+}
+
+fn disagreement(list: Str) -> CommandResult {
+  refusal(
+    "the ledger disagrees with {list} beside it: restore the right ledger.json or, "
+      + "if that list was edited or damaged, delete it"
+  )
+}
+
+test "a ledger from another split is refused, though it has as many versions" with scenarios {
+  with_tool(() => {
+    write_file("ours", "id,label,plant\na1,oak,p1\n")
+    write_file("theirs", "id,label,plant\nb1,oak,p2\n")
+    for command in ["init --link plant", "add ours", "-d s init --link plant", "-d s add theirs"] {
+      _ = output_of(command)
+    }
+
+    other = read_file("s/ledger.json") else panic("the other split is saved")
+    write_file("split/ledger.json", other)
+    expect run_command(each("add ours", "add ours --dry-run", "status", "compare 1 1"))
+      == disagreement("v1/train.csv")
+    expect read_file("split/ledger.json") == other and read_file("split/v2/test.csv") is none
+    expect output_of("list 1 train") == "id,label\nb1,oak\n"
+  })
+}
+
+test "a list that was cut short is refused until it's deleted" with scenarios {
+  with_january(() => {
+    whole = read_file("split/v1/test.csv")
+    write_file("split/v1/test.csv", "id,label\nb1,oak\n")
+    expect run_command(each("add feb", "status", "compare 1 1")) == disagreement("v1/test.csv")
+    remove_file("split/v1/test.csv")
+    expect output_of("add feb").starts_with("Wrote the missing files of version 1\n")
+    expect read_file("split/v1/test.csv") == whole
   })
 }
 
