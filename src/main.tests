@@ -1,7 +1,7 @@
 // These tests run the real main on a simulated machine.
 import server/scenarios {
-  CommandResult, check_all_or_nothing, check_concurrent, main_host, read_file, remove_file,
-  run_command, start_command, write_file,
+  CommandResult, check_all_or_nothing, check_concurrent, main_host, read_file, read_file_bytes,
+  remove_file, run_command, start_command, write_file,
 }
 
 const header = "id,label,plant,visit\n"
@@ -33,6 +33,18 @@ fn with_january(scene: fn()) {
 
 fn refusal(message: Str) -> CommandResult {
   CommandResult { exit_code: 1, stderr: "unseen: {message}\n" }
+}
+
+const version_files: List<Text> = ["train.csv", "test.csv", "withdrawn.csv", "leaks.csv"]
+
+// The ledger, and the files of each version up to this one.
+fn files_of(latest: Int) -> List<List<u8>?> {
+  var files: List<List<u8>?> = [read_file_bytes("split/ledger.json")]
+  for version in 1..=latest {
+    for name in version_files { files.push(read_file_bytes("split/v{version}/{name}")) }
+  }
+
+  files
 }
 
 test "a first version is placed, written and printed" with scenarios {
@@ -416,6 +428,66 @@ test "a list that was cut short is refused until it's deleted" with scenarios {
     remove_file("split/v1/test.csv")
     expect output_of("add feb").starts_with("Wrote the missing files of version 1\n")
     expect read_file("split/v1/test.csv") == whole
+  })
+}
+
+// What may become of a list after it's written.
+type Fate = kept | deleted | cut_short(u8) | flipped(u8) | extended | saved_with_crlf
+
+fn Fate.apply(self, list: Str) -> List<u8>? {
+  var bytes = copy list.bytes
+  match self {
+    :kept => {}
+    :deleted => return none
+    :cut_short(at) => bytes.truncate(Int(at) % list.size)
+    :flipped(at) => bytes[Int(at) % list.size] ^= u8(1 << (at % 8))
+    :extended => bytes.push('\n')
+    :saved_with_crlf => bytes = list.replace("\n", "\r\n").into_bytes()
+  }
+
+  bytes
+}
+
+// Gives each version's copy of a list its fate, and returns the newest if that has been changed.
+fn spoil(name: Str, fates: [Fate]) -> Text? {
+  var changed: Text? = none
+  for at, fate in fates {
+    list = "v{at + 1}/{name}.csv"
+    if fate.apply(output_of("list {at + 1} {name}")) is some(bytes) {
+      write_file("split/{list}", bytes)
+      changed = if fate is :kept { none } else { list }
+    } else {
+      remove_file("split/{list}")
+    }
+  }
+
+  changed
+}
+
+test "a ledger is refused exactly if the newest copy of a list differs" (
+  name: divide.Standing,
+  fates: [Fate; 3],
+  others_lost: [Bool; 3],
+) with scenarios {
+  set_time_limit(120s)
+  with_january(() => {
+    write_file("march", header + "h1,orchid,p5,v4\n")
+    write_file("april", header + "i1,oak,p9,v9\n")
+    for month in ["feb", "march"] { _ = output_of("add {month}") }
+    for other in divide.Standing.all.filter(other => other != name) {
+      _ = spoil(other.name, others_lost.map(lost => if lost { Fate.deleted } else { Fate.kept }))
+    }
+
+    changed = spoil(name.name, fates)
+    before = files_of(4)
+    for command in ["status", "status 1", "compare 1 2", "add april --dry-run", "add april"] {
+      outcome = run_command(command)
+      if changed is some(list) {
+        expect outcome == disagreement(list) and files_of(4) == before
+      } else {
+        expect outcome.exit_code == 0
+      }
+    }
   })
 }
 

@@ -16,6 +16,10 @@ fn ledger_path(folder: Path) -> Path { "{folder}/ledger.json" }
 
 fn version_path(folder: Path, version: Int) -> Path { "{folder}/v{version}" }
 
+fn list_path(folder: Path, version: Int, standing: Standing) -> Path {
+  "{version_path(folder, version)}/{standing.name}.csv"
+}
+
 fn version_of(name: Str) -> Int? { name.strip_prefix("v")?.to_int() }
 
 pub fn create(folder: Path, ledger: Ledger) {
@@ -36,6 +40,20 @@ fn read_ledger(folder: Path) -> List<u8> {
   io.read(ledger_path(folder)) catch io.Error { reason: :missing, .. } { fail Problem.no_split }
 }
 
+// Returns none if the version's folder doesn't have this list.
+fn read_list(folder: Path, version: Int, standing: Standing) -> List<u8>? {
+  io.read(list_path(folder, version, standing)) catch io.Error {
+    reason: :missing | :not_folder,
+    ..,
+  } {
+    none
+  }
+}
+
+spec fn is_list_of(ledger: Ledger, version: Int, standing: Standing, saved: [u8]) -> Bool {
+  ledger.divide_at(version) returns divide and saved == lists.render(divide, standing).bytes
+}
+
 // Refuses a ledger that was put back from an older copy, which has forgotten what later versions
 // trained on and the leaks that they found.
 pub fn load(folder: Path) -> Ledger {
@@ -43,6 +61,21 @@ pub fn load(folder: Path) -> Ledger {
   claim if succeeds {
     last io.list_names(listed) returned names and listed == folder and every name in names {
       if version_of(name) is some(version) { version <= result.changes.size }
+    }
+  }
+
+  // Each of its lists is missing from the folder, or that or a later copy has the ledger's bytes.
+  claim if succeeds {
+    every standing: Standing {
+      every version in 1..=result.changes.size {
+        read_list(folder, version, standing) returned none
+          or any read_list(place, newest, kind) returned some(saved) {
+            place == folder
+              and newest >= version
+              and kind == standing
+              and is_list_of(result, newest, standing, saved)
+          }
+      }
     }
   }
 
@@ -82,9 +115,8 @@ pub fn sync(folder: Path, version: Int) {
 }
 
 pub fn has_files(folder: Path, version: Int) -> Bool {
-  target = version_path(folder, version)
-  Standing.all.all(standing => io.exists("{target}/{standing.name}.csv"))
-    and io.exists("{target}/leaks.csv")
+  Standing.all.all(standing => io.exists(list_path(folder, version, standing)))
+    and io.exists("{version_path(folder, version)}/leaks.csv")
 }
 
 pub fn write_files(folder: Path, version: Int, divide: Divide, found: [Leak]) {
@@ -92,7 +124,7 @@ pub fn write_files(folder: Path, version: Int, divide: Divide, found: [Leak]) {
   {
     io.make_folders(target)
     for standing in Standing.all {
-      io.save("{target}/{standing.name}.csv", lists.render(divide, standing))
+      io.save(list_path(folder, version, standing), lists.render(divide, standing))
     }
 
     io.save("{target}/leaks.csv", leaks.render(found))
