@@ -20,11 +20,6 @@
 - **Must old records be described again when `--link` names a new column?** No. Until they are, a
   copy of a training picture can be tested though both files gave its hash, with no warning. The
   alternative is to refuse `--link` unless its file has every known record.
-- **Should the ledger be checked against the lists beside it?** Only the folders' names are. So a
-  ledger from another copy of the split, with as many versions, is accepted, and can test a record
-  that v2/train.csv has. A list that was cut short isn't noticed either. The alternative is to compare
-  the latest lists with their checksum, which would also refuse ones that a spreadsheet had saved.
-  An old ledger can't be noticed at all once the newer folders are gone.
 - **Should odd but valid CSV be refused?** It isn't. A file that's cut short in its last cell gives a
   wrong link, and two cells that hold just a `"` make one cell of the rows between them. The alternative
   is to require a final line break, and to refuse one inside a cell.
@@ -40,6 +35,8 @@
 7. A crash, a bad file or a second run at the same time never leaves half a version.
 8. Every record and link in a file that's accepted is in the ledger, and a ledger that has been
    damaged since it was sealed is never added to or used for a comparison.
+9. No version is made, and no releases are compared, from a ledger that disagrees with the newest
+   lists beside it.
 
 ## Other rules
 - Ids and labels are trimmed, and otherwise compared exactly. Column names and link values also
@@ -59,7 +56,10 @@
 - `add`, `status` and `compare` refuse to run if a folder such as v7 is newer than the ledger, which
   must then be an old copy. `list` still prints the versions that it has.
 - If a file has nothing new, `add` tells of the latest version's leaks again, in case that report was lost.
-- `add` writes the latest version's files again if one is missing. It doesn't check their contents.
+- `add` writes the latest version's files again if one is missing. An earlier version's stay missing.
+- Lists are checked only in folders that are named as `add` names them, so not in v0, v01 or v1.old.
+  If several differ, the first of train.csv, test.csv and withdrawn.csv is named. A list that's there
+  but can't be read stops the command.
 - `list` still prints from a damaged ledger, if that version's lists match their checksum.
 - A ledger from before there were seals is taken as it is, and is sealed when a version is next made.
   Damage to its links before then can't be seen, but adding the old files again restores lost ones.

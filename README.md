@@ -64,6 +64,15 @@ Everything is in ./split, or the folder that `--dir` names. **Back up ledger.jso
 split's only memory. Each version's folder has train.csv, test.csv, withdrawn.csv and leaks.csv.
 `status VERSION` prints a checksum, which is `cat train.csv test.csv withdrawn.csv | sha256sum`.
 
+`add`, `status` and `compare` take the newest train.csv, test.csv and withdrawn.csv, each from the
+highest-numbered folder that has it, and refuse to run unless it's the ledger's list, byte for byte.
+Restore the right ledger or, if the list was edited or damaged, delete it. A missing list is no reason
+to refuse, and `list` still prints. This check can't notice:
+
+- a wrong ledger that gives the same lists, but has other links, settings or later versions;
+- an old or wrong ledger, once the lists that would show it have been deleted or replaced too;
+- a change to an older copy of a list, or to any leaks.csv.
+
 An arrival that's linked to training joins it, and one that's linked only to test records joins them.
 The other groups are placed so that labels are on both sides, rarest first, and then to approach
 the test share. A withdrawn record is neither tested nor trained on.
@@ -82,7 +91,7 @@ The proofs are about commands that finish, and rely on the claims of Stet's own 
 |-|-|
 | Every record and link in a file that `add` accepts is in the ledger that it saves, or was there already. None is made up. | Which spellings count as the same link value is only tested. So are corrected labels, and which files are refused. |
 | An id that's on one version's training list is on no version's test list. | It's about one ledger, and ids that are spelled exactly alike. |
-| `add`, `status` and `compare` refuse a ledger that has a later version's folder beside it. | Only the folders' names are read, so a ledger from another copy of the split can pass. Reading the number in a name is only tested. |
+| `add`, `status` and `compare` refuse a ledger that has a later version's folder beside it, or that differs by a byte from the newest copy of a list. | Finding those folders and files by their names is only tested. So is accepting a ledger that agrees with them. |
 | No record on a test list is linked to one on its training list, by a chain of any length. Two rows with the same link value are never on both, whichever files they came in. | A column links only the rows that were added since it was named. |
 | A test record is withdrawn exactly if it's linked to a training record, and a leak is found for each new withdrawal. | The chains, and that `add` prints and writes those leaks, are only tested. |
 | `add` keeps every version that it read, and the one that it makes can be rebuilt. A later ledger gives every version that an earlier one did, byte for byte, and `list` prints the one that's asked for. The text that's saved reads back as the same ledger. | That the CSV shows a list's ids and labels, and goes in the right file, is only tested. So is reading a ledger from before there were seals. |

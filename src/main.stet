@@ -13,7 +13,7 @@ import ./store
 // Only `add` replaces the ledger, and its claim says how.
 claim never uses store.save except [commands.add]
 
-// Nothing but printing a list may do without the checks for a damaged ledger and an old copy.
+// Nothing but printing a list may do without the checks for a damaged ledger and a wrong copy.
 claim never uses ledger.Ledger.decode_unchecked except [store.load, store.load_list]
 
 // Assigns a growing dataset's records to training and test sets, permanently.
@@ -74,6 +74,9 @@ fn main() -> u8 {
       store.Problem(:already_started) => "there's already a split in {folder.display()}"
       store.Problem(:ledger_is_behind(version)) =>
         "the ledger is older than the folder v{version} beside it: restore the newest ledger.json"
+      store.Problem(:list_differs(version, standing)) =>
+        "the ledger disagrees with v{version}/{standing.name}.csv beside it: restore the right "
+          + "ledger.json or, if that list was edited or damaged, delete it"
       store.Problem(:files_not_written(version, cause)) =>
         "version {version} is made, but its files aren't written until `add` is run again: {cause}"
     })

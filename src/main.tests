@@ -431,6 +431,28 @@ test "a list that was cut short is refused until it's deleted" with scenarios {
   })
 }
 
+test "the newest list is in the folder with the highest number that add wrote" with scenarios {
+  with_january(() => {
+    for month in 2..=10 {
+      write_file("later", header + "n{month},oak,,\n")
+      _ = output_of("add later")
+    }
+
+    for stray in ["v0", "v9", "v010", "v10.old"] { write_file("split/{stray}/train.csv", "x") }
+    _ = output_of("status")
+    remove_file("split/v10/train.csv")
+    expect run_command("status") == disagreement("v9/train.csv")
+  })
+}
+
+test "lists that only have the right checksum between them are refused" with scenarios {
+  with_january(() => {
+    write_file("split/v1/test.csv", output_of("list 1 test") + output_of("list 1 withdrawn"))
+    write_file("split/v1/withdrawn.csv", "")
+    expect run_command("status") == disagreement("v1/test.csv")
+  })
+}
+
 // What may become of a list after it's written.
 type Fate = kept | deleted | cut_short(u8) | flipped(u8) | extended | saved_with_crlf
 

@@ -10,6 +10,7 @@ pub type Problem =
   | no_split
   | already_started
   | ledger_is_behind(version: Int)
+  | list_differs(version: Int, standing: Standing)
   | files_not_written(version: Int, cause: io.Error)
 
 fn ledger_path(folder: Path) -> Path { "{folder}/ledger.json" }
@@ -42,20 +43,30 @@ fn read_ledger(folder: Path) -> List<u8> {
 
 // Returns none if the version's folder doesn't have this list.
 fn read_list(folder: Path, version: Int, standing: Standing) -> List<u8>? {
-  io.read(list_path(folder, version, standing)) catch io.Error {
-    reason: :missing | :not_folder,
-    ..,
-  } {
-    none
-  }
+  path = list_path(folder, version, standing)
+  io.read(path) catch io.Error { reason: :missing | :not_folder, .. } { none }
 }
 
 spec fn is_list_of(ledger: Ledger, version: Int, standing: Standing, saved: [u8]) -> Bool {
   ledger.divide_at(version) returns divide and saved == lists.render(divide, standing).bytes
 }
 
-// Refuses a ledger that was put back from an older copy, which has forgotten what later versions
-// trained on and the leaks that they found.
+// Says that each version's copy of this list is missing, or that it or a later copy has been read
+// and has the ledger's bytes.
+spec fn agrees_with_newest(folder: Path, ledger: Ledger, standing: Standing) -> Bool {
+  every version in 1..=ledger.changes.size {
+    read_list(folder, version, standing) returned none
+      or any read_list(place, newest, kind) returned some(saved) {
+        place == folder
+          and newest >= version
+          and kind == standing
+          and is_list_of(ledger, newest, standing, saved)
+      }
+  }
+}
+
+// Refuses a ledger that was put back from an older copy or from another split. It wouldn't know
+// what the versions beside it trained on, or the leaks that they found.
 pub fn load(folder: Path) -> Ledger {
   // The ledger has every version that has a folder beside it.
   claim if succeeds {
@@ -64,19 +75,8 @@ pub fn load(folder: Path) -> Ledger {
     }
   }
 
-  // Each of its lists is missing from the folder, or that or a later copy has the ledger's bytes.
   claim if succeeds {
-    every standing: Standing {
-      every version in 1..=result.changes.size {
-        read_list(folder, version, standing) returned none
-          or any read_list(place, newest, kind) returned some(saved) {
-            place == folder
-              and newest >= version
-              and kind == standing
-              and is_list_of(result, newest, standing, saved)
-          }
-      }
-    }
+    every standing: Standing { agrees_with_newest(folder, result, standing) }
   }
 
   // The names are read first, or a version that another run has just made would look forgotten.
@@ -88,7 +88,55 @@ pub fn load(folder: Path) -> Ledger {
     }
   }
 
+  check_newest_lists(folder, ledger)
   ledger
+}
+
+// The three lists are nearly always of one version, which is then rebuilt just once.
+fn check_newest_lists(folder: Path, ledger: Ledger) {
+  claim if succeeds {
+    every standing: Standing { agrees_with_newest(folder, ledger, standing) }
+  }
+
+  var rebuilt = Map<Int, Divide>()
+  for at, standing in Standing.all {
+    invariant every done: Standing {
+      if Int(done) < at { agrees_with_newest(folder, ledger, done) }
+    }
+
+    invariant every version, divide in rebuilt {
+      ledger.divide_at(version) returns found and identical(divide, found)
+    }
+
+    (version, saved) = newest_list(folder, ledger.latest(), standing) else continue
+    if not rebuilt.has(version) { rebuilt[version] = ledger.divide_at(version) }
+    if saved != lists.render(rebuilt[version], standing).bytes {
+      fail Problem.list_differs(version, standing)
+    }
+  }
+}
+
+// Returns the highest version whose folder has this list, and the list's bytes.
+fn newest_list(folder: Path, latest: Size, standing: Standing) -> (Int, List<u8>)? {
+  claim if succeeds {
+    every later in (result?.0 else 0) + 1..=latest {
+      read_list(folder, later, standing) returned none
+    }
+  }
+
+  claim if succeeds and result is some((version, saved)) {
+    any read_list(place, newest, kind) returned some(found) {
+      place == folder and newest == version and kind == standing and found == saved
+    }
+  }
+
+  for version in reverse 1..latest + 1 {
+    invariant every later in version..=latest { read_list(folder, later, standing) returned none }
+
+    if read_list(folder, version, standing) is some(saved) { return (version, saved) }
+  }
+
+  none
 }
 
 // A version's lists have their own checksum, so damage elsewhere doesn't stop them being
