@@ -287,6 +287,41 @@ test "a spreadsheet's failed lookups don't cost the test set" with scenarios {
   })
 }
 
+// Adds the first rows to a new split, and expects the second to be refused and to change nothing.
+fn expect_refused_after(first: Str, second: Str, options: Str, message: Str) {
+  with_tool(() => {
+    write_file("first", "id,label,plant,hash\n{first}")
+    write_file("second", "id,label,plant,hash\n{second}")
+    _ = output_of("init --link plant")
+    _ = output_of("add first")
+    remove_file("split/v1/leaks.csv")
+    before = files_of(2)
+    expect run_command("add second{options}{each("", " --dry-run")}") == refusal(message)
+    expect files_of(2) == before
+  })
+}
+
+test "a plant whose number is respelled isn't taken for another" with scenarios {
+  plant = each("12.0", "012")
+  expect_refused_after(
+    "a1,oak,12,\n",
+    "b1,oak,{plant},\n",
+    "",
+    "line 2: the plant '{plant}' is another spelling of '12'; write it the same way each time",
+  )
+}
+
+test "an id whose accent is typed differently isn't taken for another" with scenarios {
+  (was, now) = ("\u{e9}rable1.jpg", "e\u{301}rable1.jpg")
+  expect_refused_after(
+    "{was},maple,,\n",
+    "{now},maple,,\n",
+    "",
+    "line 2: the id '{now}' is another spelling of '{was}', with an accent typed differently; "
+      + "write it the same way each time",
+  )
+}
+
 test "a wrong command line exits with 2" with scenarios {
   with_tool(() => {
     for command in [
