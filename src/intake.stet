@@ -3,6 +3,7 @@ import ./dataset { Change, Correction, Dataset, Record }
 import ./descriptions { Description }
 import ./links { Tag, find_groups }
 import ./placement { Group, Percent, Tally }
+import ./spellings { has_value, is_respelling }
 
 pub type Problem =
   | two_labels(row: Description, other_label: Text)
@@ -57,9 +58,22 @@ pub spec fn takes_in(known: Dataset, change: Change, rows: [Description]) -> Boo
     })
 }
 
+// Says that a column only has two spellings of a value after the change if it had both before.
+spec fn respells_nothing(known: Dataset, change: Change) -> Bool {
+  (records, tags) = (known.records + change.arrivals, known.tags + change.tags)
+  every column: Text, value: Text, other: Text {
+    if is_respelling(column, value, other)
+        and has_value(records, tags, column, value)
+        and has_value(records, tags, column, other) {
+      has_value(known.records, known.tags, column, value)
+    }
+  }
+}
+
 // The result doesn't depend on the order of the rows, and is empty if they say nothing new.
 pub fn plan(known: Dataset, rows: [Description], policy: Policy) -> Change {
   claim if succeeds { takes_in(known, result, rows) }
+  claim if succeeds { respells_nothing(known, result) }
   claim if succeeds and policy.is_trained {
     every record in result.arrivals { record.side == :train }
   }

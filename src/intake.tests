@@ -86,3 +86,114 @@ test "the order of the rows doesn't matter" (drawn: List<(Few, Few, Few)>) {
   forward = plan(two_oaks(), rows(lines.join("\n")), Policy { test_percent: 30 })
   expect forward == plan(two_oaks(), rows(lines.reversed().join("\n")), Policy { test_percent: 30 })
 }
+
+type Zeros = Int where 0 <= it <= 2
+
+// Values are built from what they mean, so the test doesn't have to read numbers as the code does.
+type Value =
+  | whole(Number, leading: Zeros, trailing: Zeros)
+  | accented(Word, is_split: Bool)
+  | other(Lookalike)
+
+table Number | digits: Str {
+  zero       | "0"
+  twelve     | "12"
+  dozens     | "120"
+  huge       | "123456789012345678901234567890123456789012"
+  next_huge  | "123456789012345678901234567890123456789013"
+}
+
+table Word | joined: Str | split: Str {
+  acute    | "\u{e9}1"   | "e\u{301}1"
+  grave    | "\u{e8}1"   | "e\u{300}1"
+  stacked  | "\u{1ec7}1" | "e\u{302}\u{323}1"
+}
+
+const lookalikes: List<Text> = [
+  "1.1", "1.10", "p1", "p01", "12.", "12.01", "12.0.0", "-12", "+12", "e1",
+]
+
+type Lookalike = Int where 0 <= it <= 9
+
+// A link value is saved in one form, however its accents were typed.
+fn Value.spelled(self, column: Str) -> Text {
+  match self {
+    :whole(number, leading, trailing) => {
+      point = if trailing > 0 { "." } else { "" }
+      "0".repeat(leading) + number.digits + point + "0".repeat(trailing)
+    }
+    :accented(word, is_split) => {
+      typed = if is_split { word.split } else { word.joined }
+      if column == "id" { "{typed}" } else { descriptions.normalized(typed) }
+    }
+    :other(at) => lookalikes[at]
+  }
+}
+
+fn Value.means(self, that: Value) -> Bool {
+  match (self, that) {
+    (:whole(a, _, _), :whole(b, _, _)) => a == b
+    (:accented(a, _), :accented(b, _)) => a == b
+    else => self == that
+  }
+}
+
+const columns: List<Text> = ["id", "plant", "visit"]
+
+// It may have two spellings of a value, as an old ledger can.
+fn dataset_of(drawn: [[Value; 3]]) -> Dataset {
+  var change = Change {}
+  for cells in drawn {
+    id = cells[0].spelled("id")
+    if change.arrivals.all(record => record.id != id) {
+      change.arrivals.push(Record { id, label: "oak", side: :train })
+    }
+
+    for at in 1..3 {
+      change.tags.push(Tag {
+        record: 0,
+        column: columns[at],
+        value: cells[at].spelled(columns[at]),
+      })
+    }
+  }
+
+  Dataset.after([change])
+}
+
+// How the refusal has to begin: with the first new spelling of what its column already has.
+fn first_respelling(saved: [[Value; 3]], file: [[Value; 3]]) -> Text? {
+  for number, cells in file {
+    for at, column in columns {
+      same = (saved + file[..number]).map(row => row[at]).filter(value => value.means(cells[at]))
+      spelled = cells[at].spelled(column)
+      if same.first() is some(first) and same.all(value => value.spelled(column) != spelled) {
+        return "line {number + 2}: the {column} '{spelled}' is another spelling of '{first.spelled(column)}'"
+      }
+    }
+  }
+
+  none
+}
+
+fn refusal(known: Dataset, text: Str, is_trained: Bool) -> Text? {
+  given = rows(text)
+  _ = plan(known, given, Policy { test_percent: 20, is_trained }) catch e { return e.message() }
+  none
+}
+
+test "a file is refused exactly if it gives a column a second spelling" (
+  saved: List<[Value; 3]>,
+  file: List<[Value; 3]>,
+  is_trained: Bool,
+) {
+  lines = file.map(
+    row => "{row[0].spelled("id")},oak,{row[1].spelled("plant")},{row[2].spelled("visit")}\n"
+  )
+  message = refusal(dataset_of(saved), lines.join(""), is_trained)
+  if first_respelling(saved, file) is some(start) {
+    expect message?.starts_with(start) == true
+  } else {
+    expect message is none
+  }
+}
