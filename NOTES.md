@@ -13,10 +13,8 @@
   trained on until another group brings it.
 - **Can a wrong link be taken back?** No. The spec has no way to, and doing so could put a record
   that's related to training material back on the test list.
-- **Are `12` and `12.0` the same plant?** No, and nor are `007` and `7`, or `p1` and `p1;p2`. An export
-  that rewrites numbers can so put a training plant on the test list, with no warning. Nor are two
-  ids the same if their accents were typed differently. The alternative is to match or refuse such
-  values, which would merge plots 1.1 and 1.10.
+- **Is `.0` a whole number?** Here it's a spelling of 0, since "any number of the digits" includes
+  none, and refusing is the safer reading. `12.` isn't one, as it has no zero after its point.
 - **Must old records be described again when `--link` names a new column?** No. Until they are, a
   copy of a training picture can be tested though both files gave its hash, with no warning. The
   alternative is to refuse `--link` unless its file has every known record.
@@ -37,10 +35,15 @@
    damaged since it was sealed is never added to or used for a comparison.
 9. No version is made, and no releases are compared, from a ledger that disagrees with the newest
    lists beside it.
+10. An accepted file never adds a second spelling of a whole number to a column.
 
 ## Other rules
 - Ids and labels are trimmed, and otherwise compared exactly. Column names and link values also
   ignore case, and how an accent was typed.
+- Ids differ only in how an accent was typed if Unicode's NFC makes them the same. That also covers a
+  few characters without accents, such as a Korean syllable that's typed whole or in parts.
+- Of several respelled values, the first in the file is named, with the column's earliest spelling.
+- Two spellings that a ledger already has stay different values, and aren't linked.
 - An empty line is skipped, and so is a row that has a blank cell for each column. Any other bad row
   refuses the whole file.
 - A row is refused as a second header if it has `id`, `label` and a link column's name in any cells.

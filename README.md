@@ -43,8 +43,14 @@ February's e1 shows a training plant on a test visit, so `add` reports:
 A UTF-8 CSV file with the columns `id`, `label` and every link column. Other columns are ignored.
 Records are linked if they have the same value in the same link column, so a value has to be unique
 across the whole dataset: number visits once, and not afresh each month. Write it the same way each
-time, apart from case, since `12` and `12.0` aren't linked.
+time, apart from case.
 
+- A file is refused if it gives `id` or a link column a new spelling of a whole number that the column
+  has, in the ledger or in the file, such as `012` or `12.0` for `12`. So is a new id that differs from
+  another only in how an accent was typed. A spelling that the ledger has in that column is accepted.
+- A whole number is any number of the digits 0 to 9, perhaps followed by a point and one or more
+  zeros. **No other respelling is noticed:** `1.1` and `1.10` are different values, and so are `p1` and
+  `p01`, or `12` and `1.2e1`.
 - Leave a link cell empty if it's unknown. `NA`, `n/a`, `NaN`, `null`, `none`, `unknown`, `-` and `?`
   are refused, since they would link unrelated records for good. So are `<NA>`, `\N`, `undefined`,
   and a spreadsheet's errors, such as `#N/A` and `#REF!`.
@@ -91,6 +97,7 @@ The proofs are about commands that finish, and rely on the claims of Stet's own 
 |-|-|
 | Every record and link in a file that `add` accepts is in the ledger that it saves, or was there already. None is made up. | Which spellings count as the same link value is only tested. So are corrected labels, and which files are refused. |
 | An id that's on one version's training list is on no version's test list. | It's about one ledger, and ids that are spelled exactly alike. |
+| A file that `add` accepts never gives a column a second spelling of a whole number, or of an id with accents. | What counts as a spelling is only tested. So is accepting the files that have none. |
 | `add`, `status` and `compare` refuse a ledger that has a later version's folder beside it, or that differs by a byte from the newest copy of a list. | Finding those folders and files by their names is only tested. So is accepting a ledger that agrees with them. |
 | No record on a test list is linked to one on its training list, by a chain of any length. Two rows with the same link value are never on both, whichever files they came in. | A column links only the rows that were added since it was named. |
 | A test record is withdrawn exactly if it's linked to a training record, and a leak is found for each new withdrawal. | The chains, and that `add` prints and writes those leaks, are only tested. |

@@ -3,12 +3,13 @@ import ./dataset { Change, Correction, Dataset, Record }
 import ./descriptions { Description }
 import ./links { Tag, find_groups }
 import ./placement { Group, Percent, Tally }
-import ./spellings { has_value, is_respelling }
+import ./spellings { Respelling, find_respelling, has_value, is_respelling }
 
 pub type Problem =
   | two_labels(row: Description, other_label: Text)
   | changed_label(row: Description, old_label: Text)
   | has_test_records
+  | respelled(Respelling)
 
 pub fn Problem.message(self) -> Text {
   match self {
@@ -18,6 +19,7 @@ pub fn Problem.message(self) -> Text {
       "line {row.line}: {row.id} is labeled '{row.label}', but was '{old_label}'; "
         + "if that's a correction, use --relabel"
     :has_test_records => "--trained can only be used before the split has test records"
+    :respelled(respelling) => respelling.message()
   }
 }
 
@@ -84,6 +86,7 @@ pub fn plan(known: Dataset, rows: [Description], policy: Policy) -> Change {
   }
 
   var change = find_news(known, rows, policy.may_relabel)
+  if find_respelling(known, rows) is some(found) { fail Problem.respelled(found) }
   if not policy.is_trained { place_arrivals(known, edit change, policy.test_percent) }
   change
 }

@@ -197,3 +197,38 @@ test "a file is refused exactly if it gives a column a second spelling" (
     expect message is none
   }
 }
+
+// An old ledger can have both spellings of 12.
+fn with_two_spellings() -> Dataset {
+  arrivals = ["a1", "a2", "a3"].map(id => Record { id, label: "oak", side: :train })
+  tags: List<Tag> = [
+    Tag { record: 0, column: "plant", value: "12" },
+    Tag { record: 1, column: "plant", value: "12.0" },
+    Tag { record: 2, column: "plant", value: "1.1" },
+  ]
+  Dataset.after([Change { arrivals, tags }])
+}
+
+test "known spellings are accepted, and so are other columns' and other numbers" {
+  text = "012,oak,12.0,\nb2,oak,1.10,\n" + each("", "a1,oak,12,12.00\n")
+  change = plan(with_two_spellings(), rows(text), Policy { test_percent: 20 })
+  expect change.arrivals.map(record => "{record.id}={record.side.name}") == ["012=train", "b2=test"]
+}
+
+test "a third spelling is refused, even on a known record or after a known spelling" {
+  expect refusal(with_two_spellings(), "b1,oak,12.0,\na3,oak, 12.00 ,\n", each(false, true))
+    == "line 3: the plant '12.00' is another spelling of '12'; write it the same way each time"
+}
+
+test "zero has spellings too" {
+  expect placed("c,oak,0,\nd,oak,{each("00", "0.0", ".0")},") fails :respelled(Respelling {
+    line: 3,
+    other: "0",
+    ..,
+  })
+}
+
+test "ids that differ in case are different records" {
+  expect placed("\u{e9}1,oak,p,\nE\u{301}1,oak,p,\nA,oak,p,")
+    == "A=train E\u{301}1=train \u{e9}1=train"
+}

@@ -1,8 +1,18 @@
 // Exports rewrite 12 as 12.0 or 012, and an accent as one character or two. A value that's
 // respelled would be taken for another, and would lose its links.
 import unicode
-import ./dataset { Record }
+import ./dataset { Dataset, Record }
+import ./descriptions { Description }
 import ./links { Tag }
+
+pub data Respelling { line: Size, column: Text, value: Text, other: Text }
+
+pub fn Respelling.message(self) -> Text {
+  // These two look the same on a screen.
+  how = if @value.is_ascii() { "" } else { ", with an accent typed differently" }
+  "line {@line}: the {@column} '{@value}' is another spelling of '{@other}'{how}; "
+    + "write it the same way each time"
+}
 
 // Returns what all the spellings of a value have in common, or none if it has just one.
 fn meaning(column: Str, value: Str) -> Text? {
@@ -30,4 +40,132 @@ pub spec fn has_value(records: [Record], tags: [Tag], column: Str, value: Str) -
 
 pub spec fn is_respelling(column: Str, value: Str, other: Str) -> Bool {
   value != other and meaning(column, value) is some(meant) and meaning(column, other) == meant
+}
+
+// Says that one of the rows has this value, as its id or in a link column.
+pub spec fn gives_value(rows: [Description], column: Str, value: Str) -> Bool {
+  any row in rows {
+    (column == "id" and row.id == value)
+      or any link in row.links { link.0 == column and link.1 == value }
+  }
+}
+
+// The spellings that have been seen, by their column and meaning.
+type Seen = Map<(Text, Text), List<Text>>
+
+spec fn has_seen(seen: Seen, column: Str, value: Str) -> Bool {
+  meaning(column, value) is some(meant)
+    and seen.get((column, meant)) is some(all)
+    and all.has(value)
+}
+
+// Says that wherever two spellings have been seen, the dataset had both.
+spec fn only_known_clash(seen: Seen, known: Dataset) -> Bool {
+  every column: Text, value: Text, other: Text {
+    if is_respelling(column, value, other)
+        and has_seen(seen, column, value)
+        and has_seen(seen, column, other) {
+      has_value(known.records, known.tags, column, value)
+    }
+  }
+}
+
+// Returns the spelling that came first, if this is a new one.
+fn see(edit seen: Seen, column: Str, value: Str) -> Text? {
+  claim every place: Text, each: Text {
+    has_seen(seen, place, each)
+      == (has_seen(old seen, place, each)
+        or (place == column and each == value and meaning(column, value) is not none))
+  }
+
+  claim if result is none and not has_seen(old seen, column, value) {
+    every other: Text {
+      if is_respelling(column, value, other) { not has_seen(old seen, column, other) }
+    }
+  }
+
+  edit all = seen.get_or_insert((column, try meaning(column, value)), [])
+  if all.has(value) { return none }
+  all.push(value)
+  if all.size > 1 { all[0] } else { none }
+}
+
+fn see_known(known: Dataset) -> Seen {
+  claim every column: Text, value: Text {
+    has_seen(result, column, value)
+      == (meaning(column, value) is not none
+        and has_value(known.records, known.tags, column, value))
+  }
+
+  var seen: Seen = Map()
+  for at, record in known.records {
+    invariant every column: Text, value: Text {
+      has_seen(seen, column, value)
+        == (meaning(column, value) is not none
+          and has_value(known.records[..at], [], column, value))
+    }
+
+    _ = see(edit seen, "id", record.id)
+  }
+
+  for at, tag in known.tags {
+    invariant every column: Text, value: Text {
+      has_seen(seen, column, value)
+        == (meaning(column, value) is not none
+          and has_value(known.records, known.tags[..at], column, value))
+    }
+
+    _ = see(edit seen, tag.column, tag.value)
+  }
+
+  seen
+}
+
+// Finds the first value that's a new spelling of one in the dataset, or in an earlier row. The
+// dataset may have two already, from before they were refused.
+pub fn find_respelling(known: Dataset, rows: [Description]) -> Respelling? {
+  claim if result is none {
+    every column: Text, value: Text, other: Text {
+      if is_respelling(column, value, other)
+          and gives_value(rows, column, value)
+          and (gives_value(rows, column, other)
+            or has_value(known.records, known.tags, column, other)) {
+        has_value(known.records, known.tags, column, value)
+      }
+    }
+  }
+
+  var seen = see_known(known)
+  for at, row in rows {
+    invariant only_known_clash(seen, known)
+    invariant every column: Text, value: Text {
+      if meaning(column, value) is not none
+          and (has_value(known.records, known.tags, column, value)
+            or gives_value(rows[..at], column, value)) {
+        has_seen(seen, column, value)
+      }
+    }
+
+    if see(edit seen, "id", row.id) is some(other) {
+      return Respelling { line: row.line, column: "id", value: row.id, other }
+    }
+
+    spec before = seen
+    for done, (column, value) in row.links {
+      invariant only_known_clash(seen, known)
+      invariant every place: Text, each: Text {
+        if has_seen(before, place, each) { has_seen(seen, place, each) }
+      }
+
+      invariant every link in row.links[..done] {
+        meaning(link.0, link.1) is none or has_seen(seen, link.0, link.1)
+      }
+
+      if see(edit seen, column, value) is some(other) {
+        return Respelling { line: row.line, column, value, other }
+      }
+    }
+  }
+
+  none
 }
