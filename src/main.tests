@@ -226,6 +226,15 @@ test "a link column that's added later finds leaks, and is needed from then on" 
   })
 }
 
+test "a new link column is refused without the old records" with scenarios {
+  expect_refused_after(
+    "a1,oak,p1,h1\na2,oak,p1,\n",
+    "b1,oak,p2,h1\n",
+    " --link hash",
+    "a new link column needs a row for every known record, but the file is missing 2 records, starting with a1",
+  )
+}
+
 test "a link column is saved even if nothing else is new" with scenarios {
   with_january(() => {
     write_file("hashes", "id,label,plant,visit,hash\n")
