@@ -63,6 +63,17 @@ pub fn add(folder: Path, file: Path, options: AddOptions) -> Text {
     every column in options.link { now.link_columns.has(normalized(column)) }
   }
 
+  // No column starts to link records until every known record has been described with it.
+  claim before store.save(_, now) {
+    last store.load returned was
+      and last descriptions.parse(_, columns) returned batch
+      and columns == now.link_columns
+      and (now.link_columns == was.link_columns
+        or every record in was.changes.flat_map(change => change.arrivals) {
+          any row in batch.rows { row.id == record.id }
+        })
+  }
+
   // It takes the lock before it reads the ledger, and doesn't succeed without a sync.
   claim before store.load(_) { store.lock returned _ }
   claim if succeeds and not options.dry_run { store.sync returned _ }

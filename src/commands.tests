@@ -23,12 +23,13 @@ data Month {
 }
 
 // A row of a file, with the cells that link it, as in "plant=3".
-data Entry { id: Text, label: Text, links: List<Text>, line: Text }
+data Entry { id: Text, label: Text, links: List<Text>, line: Text, hash: Value? = none }
 
 // All that has been accepted by some version, and its lists.
 data Release {
   entries: List<Entry> = [],
   labels: Map<Text, Text> = Map(),
+  order: List<Text> = [],  // The ids in order of arrival, and by id within a version.
   has_hash: Bool = false,
   train: Set<Text> = Set(),
   test: Set<Text> = Set(),
@@ -57,7 +58,7 @@ fn Month.entries(self, before: Release) -> List<Entry> {
     if row.hash is some(hash) and (before.has_hash or @link_hash) { links.push("hash={hash}") }
 
     line = "{id},{label},{cell(row.plant)},{cell(row.visit)},{cell(row.hash)}\n"
-    Entry { id, label, links, line }
+    Entry { id, label, links, line, hash: row.hash }
   })
 }
 
@@ -71,6 +72,14 @@ fn Month.loner_entries(self, version: Int) -> List<Entry> {
   }
 
   entries
+}
+
+// Describes a known record again, with any hash that an earlier file gave it.
+fn Release.entry_again(self, id: Str) -> Entry {
+  label = @labels[id]
+  hash = @entries.first_where(entry => entry.id == id and entry.hash is not none)?.hash
+  links: List<Text> = if hash is some(value) { ["hash={value}"] } else { [] }
+  Entry { id, label, links, line: "{id},{label},,,{cell(hash)}\n", hash }
 }
 
 // These records, and all that are linked to them.
@@ -188,9 +197,13 @@ fn recap_of(version: Int, report: Str) -> Text {
   "{nothing_new}Leaks that version {version} found: {told.cut_text("Columns that").0}"
 }
 
-// Adds the month's file. Options that have to be refused are tried first, and then put right.
-fn add_month(month: Month, entries: [Entry], before: Release) -> (Text, AddOptions) {
+fn save_month(entries: [Entry]) {
   io.save("month.csv", "id,label,plant,visit,hash\n" + entries.map(entry => entry.line).join(""))
+}
+
+// Adds the month's file. What has to be refused is tried first, and then put right.
+fn add_month(month: Month, edit entries: List<Entry>, before: Release) -> (Text, AddOptions) {
+  save_month(entries)
   saved = io.read("split/ledger.json")
   var options = AddOptions {
     dry_run: false,
@@ -207,6 +220,13 @@ fn add_month(month: Month, entries: [Entry], before: Release) -> (Text, AddOptio
   if not options.relabel and has_correction(entries, before) {
     expect add("split", "month.csv", options) fails intake.Problem.changed_label(_, _)
     options.relabel = true
+  }
+
+  missing = before.order.filter(id => entries.all(entry => entry.id != id))
+  if month.link_hash and not before.has_hash and missing.first() is some(first) {
+    expect add("split", "month.csv", options) fails intake.Problem.undescribed(missing.size, first)
+    entries.extend(missing.map(id => before.entry_again(id)))
+    save_month(entries)
   }
 
   preview = add("split", "month.csv", AddOptions { ..options, dry_run: true })
@@ -253,12 +273,13 @@ fn check_months(months: [Month], percent: Percent) {
   for month in months {
     version = releases.size
     before = releases[version - 1]
-    entries = month.entries(before) + month.loner_entries(version)
-    (report, options) = add_month(month, entries, before)
+    var entries = month.entries(before) + month.loner_entries(version)
+    (report, options) = add_month(month, edit entries, before)
     var after = copy before
     after.entries.extend(entries)
     after.has_hash = before.has_hash or month.link_hash
     for entry in entries { after.labels[entry.id] = entry.label }
+    for id in entries.map(entry => entry.id).sorted() { after.order.push_unique(id) }
     if not has_news(entries, before) and after.has_hash == before.has_hash {
       expect report == before.recap
       continue

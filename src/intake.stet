@@ -10,6 +10,7 @@ pub type Problem =
   | changed_label(row: Description, old_label: Text)
   | has_test_records
   | respelled(Respelling)
+  | undescribed(count: Size, first: Text)
 
 pub fn Problem.message(self) -> Text {
   match self {
@@ -20,6 +21,9 @@ pub fn Problem.message(self) -> Text {
         + "if that's a correction, use --relabel"
     :has_test_records => "--trained can only be used before the split has test records"
     :respelled(respelling) => respelling.message()
+    :undescribed(count, first) =>
+      "a new link column needs a row for every known record, but the file is missing "
+        + "{count.with_noun("record", "records")}, starting with {first}"
   }
 }
 
