@@ -15,9 +15,6 @@
   that's related to training material back on the test list.
 - **Is `.0` a whole number?** Here it's a spelling of 0, since "any number of the digits" includes
   none, and refusing is the safer reading. `12.` isn't one, as it has no zero after its point.
-- **Must old records be described again when `--link` names a new column?** No. Until they are, a
-  copy of a training picture can be tested though both files gave its hash, with no warning. The
-  alternative is to refuse `--link` unless its file has every known record.
 - **Should odd but valid CSV be refused?** It isn't. A file that's cut short in its last cell gives a
   wrong link, and two cells that hold just a `"` make one cell of the rows between them. The alternative
   is to require a final line break, and to refuse one inside a cell.
@@ -36,6 +33,7 @@
 9. No version is made, and no releases are compared, from a ledger that disagrees with the newest
    lists beside it.
 10. An accepted file never adds a second spelling of a whole number to a column.
+11. No column starts to link records until every known record has been described with it.
 
 ## Other rules
 - Ids and labels are trimmed, and otherwise compared exactly. Column names and link values also
@@ -53,6 +51,8 @@
 - The test share is aimed at for each label over the whole dataset, not counting withdrawn records.
   So new groups make up for withdrawals. The share can't be changed after `init`.
 - A chain in a leak report shows its first eight links, and then how many more there are.
+- A refused `--link` counts the missing records, and names the one that arrived first, whichever list
+  it's on. A column that an earlier release began to link without the old records stays in use.
 - `status` names today's link columns, even for a version from before one of them was added.
 - `compare` prints the latest labels, or those of `--as-of`. It keeps a record whose label only one
   release was trained on, and says how many there are.

@@ -63,7 +63,7 @@ time, apart from case.
 |-|-|
 | `--relabel` | correct the labels of known records, from this version on |
 | `--trained` | take in what your earlier models were trained on, before there are test records |
-| `--link COLUMN` | link by another column from now on. Describe old records again to fill it in |
+| `--link COLUMN` | link by another column from now on. The file needs a row for every known record, even a withdrawn one, though its cell may be empty |
 
 ## Output
 Everything is in ./split, or the folder that `--dir` names. **Back up ledger.json,** which is the
@@ -100,6 +100,7 @@ The proofs are about commands that finish, and rely on the claims of Stet's own 
 | A file that `add` accepts never gives a column a second spelling of a whole number, or of an id with accents. | What counts as a spelling is only tested. So is accepting the files that have none. |
 | `add`, `status` and `compare` refuse a ledger that has a later version's folder beside it, or that differs by a byte from the newest copy of a list. | Finding those folders and files by their names is only tested. So is accepting a ledger that agrees with them. |
 | No record on a test list is linked to one on its training list, by a chain of any length. Two rows with the same link value are never on both, whichever files they came in. | A column links only the rows that were added since it was named. |
+| `add` only starts to link by a column if its file has a row for every known record. | The count and the record that a refusal names are only tested. An earlier release may have started a column without those rows: describe them again. |
 | A test record is withdrawn exactly if it's linked to a training record, and a leak is found for each new withdrawal. | The chains, and that `add` prints and writes those leaks, are only tested. |
 | `add` keeps every version that it read, and the one that it makes can be rebuilt. A later ledger gives every version that an earlier one did, byte for byte, and `list` prints the one that's asked for. The text that's saved reads back as the same ledger. | That the CSV shows a list's ids and labels, and goes in the right file, is only tested. So is reading a ledger from before there were seals. |
 | `compare` picks exactly the records that are on both test lists and have no known link to either training list, once each. | The counts in its summary, and when it refuses to run, are only tested. |

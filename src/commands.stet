@@ -27,7 +27,7 @@ pub data AddOptions {
   dry_run: Bool,  // show what would happen, and save nothing
   relabel: Bool,  // accept corrections to the labels of known records
   trained: Bool,  // put them all in training, as earlier models have seen them
-  link: List<descriptions.LinkColumn>,  // link by this column too, from now on
+  link: List<descriptions.LinkColumn>,  // link by this column too; every known record needs a row
 }
 
 pub AddOptions is cli.Cli { link as "--link COLUMN" }
@@ -109,6 +109,7 @@ pub fn add(folder: Path, file: Path, options: AddOptions) -> Text {
   }
 
   change = intake.plan(before.dataset, batch.rows, policy)
+  if has_new_column { intake.check_all_described(before.dataset, batch.rows) }
   proof promises.rows_are_taken_in(ledger.changes, before.dataset, change, batch.rows)
   repairs = if options.dry_run { "" } else { finish_latest(folder, ledger, before) }
   if change.is_empty() and not has_new_column {

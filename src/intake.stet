@@ -95,6 +95,17 @@ pub fn plan(known: Dataset, rows: [Description], policy: Policy) -> Change {
   change
 }
 
+// A new link column can't link a record that hasn't been described with it.
+pub fn check_all_described(known: Dataset, rows: [Description]) {
+  claim succeeds == every record in known.records {
+    any row in rows { row.id == record.id }
+  }
+
+  described = Set.of(rows.map(row => row.id[..]))
+  missing = known.records.filter(record => not described.has(record.id))
+  if missing.first() is some(first) { fail Problem.undescribed(missing.size, first.id) }
+}
+
 // Returns the new records, tags and labels. The records are in training until they've been placed.
 fn find_news(known: Dataset, rows: [Description], may_relabel: Bool) -> Change {
   claim if succeeds { takes_in(known, result, rows) }
