@@ -430,6 +430,28 @@ test "the next add writes a version's missing files, and reports its leaks" with
   })
 }
 
+test "an add with new records first finishes a version whose folder is gone" with scenarios {
+  with_tool(() => {
+    write_file("jan", header + "a1,oak,p1,v1\na2,oak,p1,v1\nb1,oak,p2,v2\n")
+    write_file("feb", header + "e1,oak,p1,v2\n")
+    write_file("march", header + "f1,oak,p3,v3\n")
+    for command in ["init --link plant --link visit", "add jan", "add feb"] {
+      _ = output_of(command)
+    }
+
+    written = version_files.map(name => read_file("split/v2/{name}"))
+    for name in version_files { remove_file("split/v2/{name}") }
+    remove_file("split/v2")
+    expect output_of("add march")
+      == "Wrote the missing files of version 2\nNew leaks: 1 test record withdrawn\n"
+        + "  b1 -[visit=v2]- e1 -[plant=p1]- a1\n"
+        + "Version 3: 3 train, 1 test (25.0%), 1 withdrawn\nNew records: 0 to train, 1 to test\n"
+        + "Labels: 1, with 0 missing from test and 0 from train\nNo new leaks\n"
+    expect version_files.map(name => read_file("split/v2/{name}")) == written
+    expect files_of(3).all(file => file is not none)
+  })
+}
+
 test "an add whose report was lost tells of its leaks when it's run again" with scenarios {
   with_january(() => {
     process = start_command("add feb")
