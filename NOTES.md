@@ -59,7 +59,8 @@
 - `add`, `status` and `compare` refuse to run if a folder such as v7 is newer than the ledger, which
   must then be an old copy. `list` still prints the versions that it has.
 - If a file has nothing new, `add` tells of the latest version's leaks again, in case that report was lost.
-- `add` writes the latest version's files again if one is missing. An earlier version's stay missing.
+- If one of the latest version's files is missing, `add` writes them again and reports that version's
+  leaks, even if it brings new records. An earlier version's files stay missing.
 - Lists are checked only in folders that are named as `add` names them, so not in v0, v01 or v1.old.
   If several differ, the first of train.csv, test.csv and withdrawn.csv is named. A list that's there
   but can't be read stops the command.

@@ -103,6 +103,7 @@ The proofs are about commands that finish, and rely on the claims of Stet's own 
 | `add` only starts to link by a column if its file has a row for every known record. | The count and the record that a refusal names are only tested. An earlier release may have started a column without those rows: describe them again. |
 | A test record is withdrawn exactly if it's linked to a training record, and a leak is found for each new withdrawal. | The chains, and that `add` prints and writes those leaks, are only tested. |
 | `add` keeps every version that it read, and the one that it makes can be rebuilt. A later ledger gives every version that an earlier one did, byte for byte, and `list` prints the one that's asked for. The text that's saved reads back as the same ledger. | That the CSV shows a list's ids and labels, and goes in the right file, is only tested. So is reading a ledger from before there were seals. |
+| `add` makes no version until it has found or written the files of the one before. | That those are all four files, and that the leaks it then reports are the right ones, is only tested. |
 | `compare` picks exactly the records that are on both test lists and have no known link to either training list, once each. | The counts in its summary, and when it refuses to run, are only tested. |
 | Placing new groups leaves each of their labels trained on. It's tested too, unless each new group with that label has all that some label is trained on. | Forming those groups, counting the records that are already placed, and giving each record its group's side are only tested. |
 

@@ -78,6 +78,19 @@ pub fn add(folder: Path, file: Path, options: AddOptions) -> Text {
   claim before store.load(_) { store.lock returned _ }
   claim if succeeds and not options.dry_run { store.sync returned _ }
 
+  // No version is made until the one before it has its files.
+  claim before store.save(_, _) {
+    last store.load returned was
+      and (was.changes.is_empty()
+        or store.has_files(folder, was.changes.size) returned true
+        or store.write_files(folder, was.changes.size) returned _)
+  }
+
+  // The report begins with what finishing that version had to tell.
+  claim if succeeds and not options.dry_run {
+    last finish_latest returned repairs and result.starts_with(repairs)
+  }
+
   // A new version's files are written only once it's saved, and have what `list` will rebuild.
   claim before store.write_files(_, version, divide, _) {
     (last store.save(_, now) returned _ and identical(divide, now.divide_at(version)))
