@@ -1,23 +1,8 @@
 # Notes
 
 ## Open questions about the spec
-- **May a withdrawn record be trained on?** The spec calls assignments permanent, so it may not. It
-  stays on a list of its own.
-- **What is a fair comparison?** Here it uses the records that are on both releases' test lists and
-  aren't linked to anything that either was trained on. Links found after both releases count too.
-- **Which wins, rare labels or the size of the test set?** Rare labels do, and training comes first:
-  a new group that has all of some label is trained on. So the test set can be well over or under its
-  share, if there are few groups or many rare labels. A visit of 1,001 pictures is tested for the sake
-  of its one orchid, even if that leaves three to train on. The alternative is a cap on the test set.
-  Links outrank both: a new label that arrives linked only to test records is tested, and isn't
-  trained on until another group brings it.
-- **Can a wrong link be taken back?** No. The spec has no way to, and doing so could put a record
-  that's related to training material back on the test list.
 - **Is `.0` a whole number?** Here it's a spelling of 0, since "any number of the digits" includes
   none, and refusing is the safer reading. `12.` isn't one, as it has no zero after its point.
-- **Should odd but valid CSV be refused?** It isn't. A file that's cut short in its last cell gives a
-  wrong link, and two cells that hold just a `"` make one cell of the rows between them. The alternative
-  is to require a final line break, and to refuse one inside a cell.
 
 ## Rules that must always hold
 1. A record that has ever been in training never enters a test set.
@@ -36,6 +21,17 @@
 11. No column starts to link records until every known record has been described with it.
 
 ## Other rules
+- A withdrawn record isn't trained on. It stays on a list of its own.
+- A fair comparison uses the records that are on both releases' test lists and aren't linked to
+  anything that either was trained on. Links found after both releases count too.
+- Rare labels outrank the test share, with no cap, and training comes first: a new group that has all
+  of some label is trained on. So the test set can be well over or under its share. A visit of 1,001
+  pictures is tested for the sake of its one orchid, even if that leaves three to train on.
+- Links outrank both: a new label that arrives linked only to test records is tested, and isn't
+  trained on until another group brings it.
+- A link isn't taken back, even a wrong one.
+- Odd but valid CSV is accepted. A file that's cut short in its last cell gives a wrong link, and two
+  cells that hold just a `"` make one cell of the rows between them.
 - Ids and labels are trimmed, and otherwise compared exactly. Column names and link values also
   ignore case, and how an accent was typed.
 - Ids differ only in how an accent was typed if Unicode's NFC makes them the same. That also covers a
