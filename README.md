@@ -88,7 +88,7 @@ what either release was trained on. Its answer can shrink as links are found, an
 repeats an earlier one.
 
 The exit code is 1 if a command is refused or fails, and 2 for a wrong command line. With a million
-records, a command takes a few seconds and about 1.5 GB.
+records, a command takes a few seconds and about 1.5 GB, or 2 GB if a file has them all.
 
 ## What's proved, and what's tested
 The proofs are about commands that finish, and rely on the claims of Stet's own libraries.

@@ -38,6 +38,27 @@ awk -F, '
 "$PROGRAM" status > out
 grep -q '^Version 4 of 4' out
 
+expect_refusal() {
+  reason=$1
+  shift
+  code=0
+  "$PROGRAM" "$@" > out 2> err || code=$?
+  test "$code" = 1 && grep -qF -- "$reason" err || { echo "$*: exit $code: $(cat err)"; exit 1; }
+}
+
+# A late column needs every record, and each of a million numbers keeps its spelling.
+awk 'NR == 1 { print $0 ",frame" } FNR > 1 { print $0 "," ++n }' month[1-4].csv > all.csv
+head -n 250001 all.csv > some.csv
+expect_refusal 'missing 750,000 records, starting with r250000' add some.csv --link frame
+"$PROGRAM" add all.csv --link frame > out
+grep -q '^New link values on known records: 1000000' out
+printf 'id,label,plant,visit,frame\nlate,oak,,,1000000.0\n' > late.csv
+expect_refusal "another spelling of '1000000'" add late.csv
+
+# A list that has lost just its last line is noticed.
+sed '$d' split/v4/train.csv > split/v5/train.csv
+expect_refusal v5/train.csv status
+
 # Two chains of 100,000 records end up on opposite sides, and then one record joins their ends.
 awk 'BEGIN {
   print "id,label,plant,visit"
