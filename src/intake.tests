@@ -110,10 +110,10 @@ table Word | joined: Str | split: Str {
 }
 
 const lookalikes: List<Text> = [
-  "1.1", "1.10", "p1", "p01", "12.", "12.01", "12.0.0", "-12", "+12", "e1",
+  "1.1", "1.10", "p1", "p01", "12.", "12.01", "12.0.0", "-12", "+12", "e1", "0p1", "p1.0",
 ]
 
-type Lookalike = Int where 0 <= it <= 9
+type Lookalike = Int where 0 <= it <= 11
 
 // A link value is saved in one form, however its accents were typed.
 fn Value.spelled(self, column: Str) -> Text {
