@@ -69,7 +69,7 @@ pub fn find_groups(record_count: Size, tags: [Tag]) -> List<Size> {
       }
     } by {
       linked_through(tags, a, first, tag.record)
-      linked_through(tags, a, tag.record, b)
+      linked_through(tags, a, tag.record, b)  // And on from the new link to b.
     }
 
     // The same, in the other direction.
@@ -78,8 +78,8 @@ pub fn find_groups(record_count: Size, tags: [Tag]) -> List<Size> {
         if are_linked(tags, a, tag.record) and are_linked(tags, first, b) { are_linked(tags, a, b) }
       }
     } by {
-      linked_through(tags, a, tag.record, first)
-      linked_through(tags, a, first, b)
+      linked_through(tags, a, tag.record, first)  // From a, across the new link.
+      linked_through(tags, a, first, b)           // And on from there to b.
     }
 
     _ = sets.union(first, tag.record)

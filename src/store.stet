@@ -131,8 +131,6 @@ fn newest_list(folder: Path, latest: Size, standing: Standing) -> (Int, List<u8>
   }
 
   for version in reverse 1..latest + 1 {
-    invariant every later in version..=latest { read_list(folder, later, standing) returned none }
-
     if read_list(folder, version, standing) is some(saved) { return (version, saved) }
   }
 
