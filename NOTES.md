@@ -1,8 +1,7 @@
 # Notes
 
 ## Open questions about the spec
-- **Is `.0` a whole number?** Here it's a spelling of 0, since "any number of the digits" includes
-  none, and refusing is the safer reading. `12.` isn't one, as it has no zero after its point.
+None.
 
 ## Rules that must always hold
 1. A record that has ever been in training never enters a test set.
@@ -19,6 +18,11 @@
    lists beside it.
 10. An accepted file never adds a second spelling of a whole number to a column.
 11. No column starts to link records until every known record has been described with it.
+12. With the same split and options, `add` accepts the rows that `screen` keeps, and withdraws only
+    the test records that the known records' rows alone would.
+13. `screen` holds nothing back needlessly: adding any one held-back record to the kept ones would
+    withdraw another test record.
+14. Every record in a screened file is either kept or held back, with all its rows.
 
 ## Other rules
 - A withdrawn record isn't trained on. It stays on a list of its own.
@@ -36,6 +40,7 @@
   ignore case, and how an accent was typed.
 - Ids differ only in how an accent was typed if Unicode's NFC makes them the same. That also covers a
   few characters without accents, such as a Korean syllable that's typed whole or in parts.
+- `.0` is a spelling of 0. `12.` isn't a whole number, as it has no zero after its point.
 - Of several respelled values, the first in the file is named, with the column's earliest spelling.
 - Two spellings that a ledger already has stay different values, and aren't linked.
 - An empty line is skipped, and so is a row that has a blank cell for each column. Any other bad row
@@ -47,6 +52,11 @@
 - The test share is aimed at for each label over the whole dataset, not counting withdrawn records.
   So new groups make up for withdrawals. The share can't be changed after `init`.
 - A chain in a leak report shows its first eight links, and then how many more there are.
+- `screen` prints a chain for every held-back record, in order of that record's id. The link from the
+  test record is one of the eight that are shown.
+- `screen` drops the byte-order mark that begins a file. One in a cell is part of that cell's text.
+- `screen` refuses whatever `add --dry-run` does, even for a row that would be held back, and like it
+  waits for a running `add`. It changes and remembers nothing, and writes no missing files.
 - A refused `--link` counts the missing records, and names the one that arrived first, whichever list
   it's on. A column that an earlier release began to link without the old records stays in use.
 - `status` names today's link columns, even for a version from before one of them was added.
