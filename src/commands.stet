@@ -2,6 +2,7 @@
 import cli
 import io
 import ./comparison
+import ./dataset { Change }
 import ./descriptions { normalized }
 import ./divide { Divide, Standing }
 import ./intake
@@ -112,17 +113,7 @@ pub fn add(folder: Path, file: Path, options: AddOptions) -> Text {
   text = io.read_text(file)
   _lock = store.lock(folder)
   var ledger = store.load(folder)
-  has_new_column = ledger.link_by(options.link)
-  batch = descriptions.parse(text, ledger.link_columns)
-  before = ledger.divide_at(ledger.latest())
-  policy = intake.Policy {
-    test_percent: ledger.test_percent,
-    may_relabel: options.relabel,
-    is_trained: options.trained,
-  }
-
-  change = intake.plan(before.dataset, batch.rows, policy)
-  if has_new_column { intake.check_all_described(before.dataset, batch.rows) }
+  Plan { batch, before, change, has_new_column } = plan_file(edit ledger, text, options)
   proof promises.rows_are_taken_in(ledger.changes, before.dataset, change, batch.rows)
   repairs = if options.dry_run { "" } else { finish_latest(folder, ledger, before) }
   if change.is_empty() and not has_new_column {
@@ -146,6 +137,27 @@ pub fn add(folder: Path, file: Path, options: AddOptions) -> Text {
   report.add(reports.ignored_columns(batch.ignored_columns))
   if options.dry_run { report.add("This was a dry run, so nothing was saved.\n") }
   report
+}
+
+// What adding a file would do to `before`, the latest version.
+data Plan { batch: descriptions.Batch, before: Divide, change: Change, has_new_column: Bool }
+
+// Refuses a file that can't be added. The ledger gains any new link column, but no version.
+fn plan_file(edit ledger: Ledger, text: Str, options: AddOptions) -> Plan {
+  proved require ledger.is_sealed()
+
+  has_new_column = ledger.link_by(options.link)
+  batch = descriptions.parse(text, ledger.link_columns)
+  before = ledger.divide_at(ledger.latest())
+  policy = intake.Policy {
+    test_percent: ledger.test_percent,
+    may_relabel: options.relabel,
+    is_trained: options.trained,
+  }
+
+  change = intake.plan(before.dataset, batch.rows, policy)
+  if has_new_column { intake.check_all_described(before.dataset, batch.rows) }
+  Plan { batch, before, change, has_new_column }
 }
 
 // A run that stopped after it saved the ledger hasn't written its files, or reported its leaks.
