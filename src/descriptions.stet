@@ -1,4 +1,4 @@
-// Reads a CSV file that describes records.
+// Reads a CSV file that describes records, and copies rows out of it.
 part proofs/descriptions
 
 import csv
@@ -162,6 +162,19 @@ fn read_rows(text: Str, link_columns: [Text]) -> Batch {
   })
 
   Batch { rows, ignored_columns }
+}
+
+// Returns the header and the rows with these ids, from a text that `parse` has accepted.
+pub fn select_rows(text: Str, ids: Set<Text>) -> Text {
+  table = csv.rows(text, ',') catch csv.ParseError(error) { fail Problem.malformed(error) }
+  id_at = position(table[0].map(name => normalized(name)), "id")
+  var writer = csv.Writer.for_programs(',', line_ending: :lf)
+  writer.write_row(table[0])
+  for cells in table[1..] {
+    if ids.has(unicode.trim(cells[id_at])) { writer.write_row(cells) }
+  }
+
+  writer.take_text()
 }
 
 // Joining two files leaves the second one's header among the rows, with any byte-order mark. Its

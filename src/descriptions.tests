@@ -123,3 +123,31 @@ test "damaged input is read or refused, and never panics" (position: u16, new_by
   batch = read(input.utf8_lossy()) catch _ { return }
   expect batch.rows.all(row => not row.id.is_empty() and not row.label.is_empty())
 }
+
+test "selected rows keep their order and cells, and are written as a list is" {
+  text = "\u{feff}\r\nVisit, ID ,,label,plant\r\n\"V1\",b,\"x, \"\"y\"\"\r\n\",oak, P7\r\n"
+    + " , ,,,\r\n\r\nv2,a,=1+1,oak,\r\nv3,B,,oak,\r\nv4,\u{a0}b ,007,oak,"
+  header = "Visit, ID ,,label,plant\n"
+  expect select_rows(text, Set.of(["a", "b"]))
+    == "{header}V1,b,\"x, \"\"y\"\"\r\n\",oak, P7\nv2,a,=1+1,oak,\nv4,\u{a0}b ,007,oak,\n"
+  expect select_rows(text, Set.of(["B"])) == "{header}v3,B,,oak,\n"
+  expect select_rows(text, Set()) == header
+}
+
+test "a byte-order mark in a cell is kept, and isn't taken for the file's" {
+  text = "\"\u{feff}id\",id,label,plant,visit\n\"\u{feff}x\",a,oak,,\n"
+  expect select_rows("\u{feff}{text}", Set.of(["a"])) == text
+}
+
+test "any cells are selected as they were given" (rows: List<(Bool, Text, Text)>) {
+  var writer = csv.Writer.for_programs(',')
+  var wanted: List<List<Text>> = [["before", "id", "after"]]
+  writer.write_row(wanted[0])
+  for (is_wanted, before, after) in rows {
+    cells: List<Text> = [before, if is_wanted { "a" } else { "b" }, after]
+    writer.write_row(cells)
+    if is_wanted { wanted.push(cells) }
+  }
+
+  expect csv.rows(select_rows(writer.take_text(), Set.of(["a"])), ',') == wanted
+}
