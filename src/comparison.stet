@@ -63,11 +63,14 @@ pub fn compare(ledger: Ledger, earlier: Int, later: Int, as_of: Int) -> Comparis
   shared = first.list(:test).filter(number => second.standings[number] == :test)
 
   // Training only grows, so the later version's covers the earlier one's.
-  exposed = find_exposed(known.dataset, second.standings.size)
+  exposed = find_exposed(known.dataset.records, known.dataset.tags, second.standings.size)
   fair = shared.filter(number => not exposed[number])
   prove shared.all_distinct(number => number)
   prove fair.all_distinct(number => number)
-  prove every number in fair { not is_exposed(known.dataset, number, second.standings.size) }
+  prove every number in fair {
+    not is_exposed(known.dataset.records, known.dataset.tags, number, second.standings.size)
+  }
+
   prove every trained in first.list(:train) {
     trained < second.standings.size and known.dataset.records[trained].side == :train
   }

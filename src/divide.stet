@@ -1,33 +1,31 @@
 // Decides which list each record is on. A withdrawal is never stored. It follows from the links, so
 // no mistake in placing records can leave a leak on the test list.
 import ./dataset { Change, Dataset, Record }
-import ./links { are_linked, find_groups }
+import ./links { Tag, are_linked, find_groups }
 
 pub type Standing = train | test | withdrawn
 
 // Says that a record is linked to a training record that's among the first `count` to arrive.
-pub spec fn is_exposed(dataset: Dataset, number: Int, count: Int) -> Bool {
-  any other, record in dataset.records {
-    other < count and record.side == :train and are_linked(dataset.tags, number, other)
+pub spec fn is_exposed(records: [Record], tags: [Tag], number: Int, count: Int) -> Bool {
+  any other, record in records {
+    other < count and record.side == :train and are_linked(tags, number, other)
   }
 }
 
-pub fn find_exposed(dataset: Dataset, count: Size) -> List<Bool> {
-  require count <= dataset.records.size
+pub fn find_exposed(records: [Record], tags: [Tag], count: Size) -> List<Bool> {
+  require count <= records.size, every tag in tags { tag.record < records.size }
 
-  claim result.size == dataset.records.size
-  claim every number, exposed in result { exposed == is_exposed(dataset, number, count) }
+  claim result.size == records.size
+  claim every number, exposed in result { exposed == is_exposed(records, tags, number, count) }
 
-  groups = find_groups(dataset.records.size, dataset.tags)
+  groups = find_groups(records.size, tags)
   var has_training = List.filled(groups.size, false)
   for number in 0..count {
     invariant has_training.size == groups.size and every group, has in has_training {
-      has == any other in 0..number {
-        dataset.records[other].side == :train and groups[other] == group
-      }
+      has == any other in 0..number { records[other].side == :train and groups[other] == group }
     }
 
-    if dataset.records[number].side == :train { has_training[groups[number]] = true }
+    if records[number].side == :train { has_training[groups[number]] = true }
   }
 
   groups.map(group => has_training[group])
@@ -43,14 +41,15 @@ pub type Divide { pub readonly dataset: Dataset, pub readonly standings: List<St
   // A test record is withdrawn exactly if it's linked to a training record.
   claim every number, record in @dataset.records {
     (@standings[number] == :withdrawn)
-      == (record.side == :test and is_exposed(@dataset, number, @dataset.records.size))
+      == (record.side == :test
+        and is_exposed(@dataset.records, @dataset.tags, number, @dataset.records.size))
   }
 
 pub fn Divide.after(changes: [Change]) -> Divide {
   claim if succeeds { identical(result.dataset, Dataset.after(changes)) }
 
   dataset = Dataset.after(changes)
-  exposed = find_exposed(dataset, dataset.records.size)
+  exposed = find_exposed(dataset.records, dataset.tags, dataset.records.size)
   standings =
     List.filled_by(exposed.size, number => standing(dataset.records[number], exposed[number]))
   Divide { dataset, standings }
