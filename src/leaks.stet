@@ -34,16 +34,31 @@ pub fn find(before: Divide, after: Divide) -> List<Leak> {
   if withdrawn.is_empty() { return [] }
 
   // The search doesn't start from the new training records, which are only there because of a link.
-  routes = find_routes(after.dataset, before.list(:train))
-  withdrawn.map(number => explain(after.dataset, routes, number))
+  routes = find_routes(after.dataset, before.list(:train), _ => true)
+  withdrawn.map(number => explain(after.dataset, routes, number, first_step(routes, number)))
+}
+
+// Explains a leak that each of the `held` records would cause. For each doubtful record, `doubts`
+// has the position of a test record's tag that it shares.
+pub fn foresee(before: Divide, dataset: Dataset, doubts: [Size?], held: [Size]) -> List<Leak> {
+  if held.is_empty() { return [] }
+
+  routes = find_routes(dataset, before.list(:train), number => doubts[number] is none)
+  held.map(number => {
+    tag = doubts[number] else panic("a held-back record is doubtful")
+    rest = first_step(routes, number)
+    first = Step { tag, next: number, end: rest.end, length: rest.length + 1 }
+    explain(dataset, routes, dataset.tags[tag].record, first)
+  })
 }
 
 // A way to the training record `end`. Its first link is by the tag at `tag`, to the record `next`.
 type Route = arrived | onward(Step)
 data Step { tag: Size, next: Size, end: Size, length: Int }
 
-// A breadth-first search from all of `ends` at once.
-fn find_routes(dataset: Dataset, ends: [Size]) -> List<Route?> {
+// A breadth-first search from all of `ends` at once. A route can start at any record, but only goes
+// through those that it can pass.
+fn find_routes(dataset: Dataset, ends: [Size], can_pass: fn(Size) -> Bool) -> List<Route?> {
   var tags_of = List.filled(dataset.records.size, List<Size>())
   var holders = Map<(Text, Text), List<Size>>()
   for at, tag in dataset.tags {
@@ -64,7 +79,7 @@ fn find_routes(dataset: Dataset, ends: [Size]) -> List<Route?> {
       for holder in holders.swap_remove(key) else continue {
         if routes[holder] is not none { continue }
         routes[holder] = :onward(Step { tag: at, next, end, length: length + 1 })
-        queue.push_back((holder, end, length + 1))
+        if can_pass(holder) { queue.push_back((holder, end, length + 1)) }
       }
     }
   }
@@ -72,21 +87,26 @@ fn find_routes(dataset: Dataset, ends: [Size]) -> List<Route?> {
   routes
 }
 
-fn explain(dataset: Dataset, routes: [Route?], number: Size) -> Leak {
+fn first_step(routes: [Route?], number: Size) -> Step {
+  some(:onward(step)) = routes[number] else panic("a record that leaks has a route to training")
+  step
+}
+
+// The chain leaves the record by `first`, and then follows the routes.
+fn explain(dataset: Dataset, routes: [Route?], number: Size, first: Step) -> Leak {
   claim number < dataset.records.size and result.id == dataset.records[number].id
 
-  some(:onward(first)) = routes[number] else panic("a withdrawn record has a route to training")
   record = dataset.records[number]
   training_id = dataset.records[first.end].id
-  var chain = copy record.id, at = number
+  var chain = copy record.id, route: Route? = :onward(first)
   for _ in 0..max_links_shown {
-    some(:onward(step)) = routes[at] else break
+    some(:onward(step)) = route else break
     tag = dataset.tags[step.tag]
     chain.add(" -[{tag.column}={tag.value}]- {dataset.records[step.next].id}")
-    at = step.next
+    route = routes[step.next]
   }
 
-  if at != first.end {
+  if first.length > max_links_shown {
     chain.add(" -[{first.length - max_links_shown} more]- {training_id}")
   }
 

@@ -1,12 +1,14 @@
 // Finds the new records that have to be held back, if a file isn't to cost any test records.
 import ./dataset { Dataset }
 import ./divide { Divide, find_exposed }
+import ./leaks { Leak }
 import ./links { Tag }
 
 pub data Screening {
-  held: List<Size>,  // The records' numbers, which are in order of id.
-  remaining: Int,    // How many test records the known records' new links withdraw.
-  spared: Int,       // How many more the whole file would withdraw.
+  held: List<Size>,     // The records' numbers, which are in order of id.
+  averted: List<Leak>,  // A leak that each of them would cause.
+  remaining: Int,       // How many test records the known records' new links withdraw.
+  spared: Int,          // How many more the whole file would withdraw.
 }
 
 // `after` is the version that the whole file would make from `before`.
@@ -31,7 +33,7 @@ pub fn screen(before: Divide, after: Divide) -> Screening {
   active = before.list(:test)
   remaining = active.count(number => leaked[number])
   spared = active.count(number => after.standings[number] == :withdrawn) - remaining
-  Screening { held, remaining, spared }
+  Screening { averted: leaks.foresee(before, dataset, doubts, held), held, remaining, spared }
 }
 
 // Marks what's linked to a known training record, if only the included records have any links.
