@@ -12,6 +12,7 @@ import ./lists
 import ./placement { Percent }
 import ./promises { has_file }
 import ./reports
+import ./screening
 import ./store
 
 const leaks_shown = 10
@@ -174,6 +175,45 @@ fn finish_latest(folder: Path, ledger: Ledger, latest: Divide) -> Text {
 fn latest_leaks(ledger: Ledger, latest: Divide) -> List<leaks.Leak> {
   if ledger.latest() == 0 { return [] }
   leaks.find(ledger.divide_at(ledger.latest() - 1), latest)
+}
+
+pub data ScreenOptions {
+  held: Bool,                           // print the rows that are held back instead
+  relabel: Bool,                        // accept corrections to the labels of known records
+  link: List<descriptions.LinkColumn>,  // link by this column too; every known record needs a row
+}
+
+pub ScreenOptions is cli.Cli { link as "--link COLUMN" }
+
+// The rows go to standard output, so the report goes to standard error.
+pub fn screen(folder: Path, file: Path, options: ScreenOptions) -> Text {
+  text = io.read_text(file)
+  var ledger = load_between_adds(folder)
+  dry_run = AddOptions {
+    dry_run: true,
+    relabel: options.relabel,
+    trained: false,
+    link: options.link,
+  }
+
+  Plan { batch, before, change, has_new_column } = plan_file(edit ledger, text, dry_run)
+
+  // A dry run reads the version before the latest here, and refuses a ledger if that's damaged.
+  if change.is_empty() and not has_new_column { _ = latest_leaks(ledger, before) }
+
+  after = ledger.append(change)
+  found = screening.screen(before, after)
+  held = Set.of(found.held.map(number => after.dataset.records[number].id))
+  kept = Set.of(batch.rows.map(row => row.id).filter(id => not held.has(id)))
+  rows = descriptions.select_rows(text, if options.held { held } else { kept })
+  io.print_error(reports.screening_summary(found, kept.size).trim_end())
+  rows
+}
+
+// Waits for a running `add`, as a dry run does, and doesn't keep the next one waiting.
+fn load_between_adds(folder: Path) -> Ledger {
+  _lock = store.lock(folder)
+  store.load(folder)
 }
 
 pub fn list(folder: Path, version: Int, standing: Standing) -> Text {

@@ -23,8 +23,10 @@ data Options {
 }
 
 type Command =
-  | init(Init)  // start a split
+  | init(Init)                                // start a split
   | add(file: cli.File, commands.AddOptions)  // make a version from a CSV file of records
+  // print a CSV file without the new records that would cost test records
+  | screen(file: cli.File, commands.ScreenOptions)
   | list(version: Version, list: Standing)  // print a version's train, test or withdrawn list
   | status(version: Version?)  // count each label's records, at the latest version by default
   // print the test records that are fair to both
@@ -50,6 +52,7 @@ fn run(folder: Path, command: Command) -> Text {
   match command {
     :init(init) => commands.init(folder, init.link, init.test_percent)
     :add(file, options) => commands.add(folder, file.path(), options)
+    :screen(file, options) => commands.screen(folder, file.path(), options)
     :list(version, standing) => commands.list(folder, version, standing)
     :status(version) => commands.status(folder, version)
     :compare(first, second, compare) => commands.compare(folder, first, second, compare.as_of)

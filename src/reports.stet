@@ -5,6 +5,7 @@ import ./comparison { Comparison }
 import ./dataset { Change }
 import ./divide { Divide, Standing }
 import ./leaks { Leak }
+import ./screening { Screening }
 
 // Ids and labels come from files, so they mustn't be able to drive the terminal.
 pub fn printable(text: Str) -> Text { printf.replace_control_chars(text) }
@@ -94,6 +95,15 @@ pub fn label_table(divide: Divide) -> Text {
 pub fn settings(test_percent: Int, link_columns: [Text]) -> Text {
   "Aims to test on {test_percent}% of each label\n"
     + "Records are linked by: {printable(link_columns.join(", "))}\n"
+}
+
+pub fn screening_summary(found: Screening, kept: Int) -> Text {
+  var text = "Test records spared: {found.spared}\n"
+    + "New leaks that remain: {found.remaining}\n"
+    + "Records kept: {kept}\n"
+    + "Records held back: {found.held.size}\n"
+  for leak in found.averted { text.add("  {printable(leak.chain)}\n") }
+  text
 }
 
 pub fn comparison_summary(found: Comparison) -> Text {
