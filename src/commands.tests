@@ -184,10 +184,15 @@ fn check_leaks(before: Release, after: Release, leaks_file: Str, report: Str) {
     words = chain.words().list()
     expect label == after.labels[id] and before.train.has(training_id)
     expect words.first() == id and words.last() == training_id
-    for at in 1..min(words.size, 16) by 2 {
-      link = words[at].trim_prefix("-[").trim_suffix("]-")
-      expect after.has_link(words[at - 1], link) and after.has_link(words[at + 1], link)
-    }
+    after.expect_links(words)
+  }
+}
+
+// Expects each link that a chain shows to be real.
+fn Release.expect_links(self, words: [Str]) {
+  for at in 1..min(words.size, 16) by 2 {
+    link = words[at].trim_prefix("-[").trim_suffix("]-")
+    expect @has_link(words[at - 1], link) and @has_link(words[at + 1], link)
   }
 }
 
@@ -197,8 +202,86 @@ fn recap_of(version: Int, report: Str) -> Text {
   "{nothing_new}Leaks that version {version} found: {told.cut_text("Columns that").0}"
 }
 
-fn save_month(entries: [Entry]) {
-  io.save("month.csv", "id,label,plant,visit,hash\n" + entries.map(entry => entry.line).join(""))
+fn file_of(entries: [Entry]) -> Text {
+  "id,label,plant,visit,hash\n" + entries.map(entry => entry.line).join("")
+}
+
+fn save_month(entries: [Entry]) { io.save("month.csv", file_of(entries)) }
+
+fn Release.including(self, entries: [Entry]) -> Release {
+  Release { ..self, entries: @entries + entries }
+}
+
+// These records, and all that share a link value with one of them.
+fn Release.widen(self, records: Set<Text>) -> Set<Text> {
+  links = @entries.filter(entry => records.has(entry.id)).flat_map(entry => entry.links)
+  near = @entries.filter(entry => entry.links.any(link => links.has(link)))
+  records.union(Set.of(near.map(entry => entry.id)))
+}
+
+// The number of links from a record to training, by way of records that aren't doubtful.
+fn Release.distance(self, id: Str, doubtful: Set<Text>) -> Int? {
+  var reached = copy @train
+  for links in 1..=@entries.size {
+    wider = @widen(reached)
+    if wider.has(id) { return links }
+    if wider.difference(doubtful) == reached { break }
+    reached = wider.difference(doubtful)
+  }
+
+  none
+}
+
+// Really adds a file to a copy of the split, and returns the test records that it withdraws.
+fn cost_of(entries: [Entry], before: Release, options: ScreenOptions) -> Set<Text> {
+  io.remove_tree("trial")
+  io.make_folders("trial")
+  io.copy_file("split/ledger.json", "trial/ledger.json")
+  io.save("trial/month.csv", file_of(entries))
+  (relabel, link) = (options.relabel, options.link)
+  _ = add("trial", "trial/month.csv", AddOptions { dry_run: false, trained: false, relabel, link })
+  ids(list("trial", store.load("trial").latest(), :withdrawn)).difference(before.withdrawn)
+}
+
+fn last_report() -> Text {
+  call = Stderr.write.calls.last() else panic("there's a report")
+  call.args.bytes.utf8_lossy()
+}
+
+// Screens month.csv, which has these entries.
+fn check_screening(entries: [Entry], before: Release, options: ScreenOptions) {
+  whole = before.including(entries)
+  of_known = entries.filter(entry => before.labels.has(entry.id))
+  leaked = before.including(of_known).reach(before.train).intersection(before.test)
+  tested = before.test.difference(leaked)
+  doubtful = whole.widen(tested).difference(Set.of(before.order))
+  held = doubtful.filter(id => whole.distance(id, doubtful) is not none).keys().sorted()
+  kept = entries.filter(entry => not held.has(entry.id))
+  expect screen("split", "month.csv", options) == file_of(kept)
+  expect screen("split", "month.csv", ScreenOptions { ..options, held: true })
+    == file_of(entries.filter(entry => held.has(entry.id)))
+
+  report = last_report().lines().map(line => "{line}")
+  expect report.size == 4 + held.size
+    and report[..4] == [
+      "Test records spared: {whole.reach(before.train).intersection(tested).size}",
+      "New leaks that remain: {leaked.size}",
+      "Records kept: {Set.of(kept.map(entry => entry.id)).size}",
+      "Records held back: {held.size}",
+    ]
+
+  expect cost_of(kept, before, options) == leaked
+  for at, id in held {
+    with_one_more = entries.filter(entry => entry.id == id or not held.has(entry.id))
+    expect cost_of(with_one_more, before, options).has_any(tested)
+
+    words = report[4 + at].words().list()
+    expect tested.has(words[0]) and words[2] == id and before.train.has(words[words.size - 1])
+    length = if words.size > 17 { 8 + (words[17][2..].to_int() else 0) } else { words.size / 2 }
+    expect whole.distance(id, doubtful) == length - 1
+    whole.expect_links(words)
+    for step in 4..min(words.size, 17) by 2 { expect not doubtful.has(words[step]) }
+  }
 }
 
 // Adds the month's file. What has to be refused is tried first, and then put right.
@@ -228,6 +311,12 @@ fn add_month(month: Month, edit entries: List<Entry>, before: Release) -> (Text,
     entries.extend(missing.map(id => before.entry_again(id)))
     save_month(entries)
   }
+
+  check_screening(entries, before, ScreenOptions {
+    held: false,
+    relabel: options.relabel,
+    link: options.link,
+  })
 
   preview = add("split", "month.csv", AddOptions { ..options, dry_run: true })
   expect io.read("split/ledger.json") == saved
@@ -346,6 +435,46 @@ test "months of evenly drawn arrivals agree with the model" (seed: u64) {
   var rng = random.new(seed), months = List<Month>()
   for _ in 0..5 { months.push(draw_month(edit rng)) }
   check_months(months, 1 + rng.below(99))
+}
+
+// A row for one of the ids in `from..to`, which may lack either link.
+fn draw_entry(edit rng: random.Rng, from: Int, to: Int) -> Entry {
+  id = "r{from + rng.below(to - from)}"
+  var links = List<Text>(), line = "{id},oak"
+  for column in ["plant", "visit"] {
+    value = if rng.below(4) == 0 { "" } else { "{rng.below(16)}" }
+    if not value.is_empty() { links.push("{column}={value}") }
+    line.add(",{value}")
+  }
+
+  Entry { id, label: "oak", links, line: "{line},\n" }
+}
+
+// Adds these entries, and returns the release that they make.
+fn Release.add_entries(self, entries: [Entry]) -> Release {
+  save_month(entries)
+  options = AddOptions { dry_run: false, relabel: false, trained: false, link: [] }
+  _ = add("split", "month.csv", options)
+  var after = @including(entries)
+  for entry in entries { after.labels[entry.id] = entry.label }
+  after.order = after.labels.keys()
+  latest = store.load("split").latest()
+  after.train = ids(file(latest, "train"))
+  after.test = ids(file(latest, "test"))
+  after.withdrawn = ids(file(latest, "withdrawn"))
+  after
+}
+
+// The months above are too small to have many records to hold back, or long ways between them.
+test "months with many revisits are screened as the model says" (seed: u64) {
+  set_time_limit(120s)
+  var rng = random.new(seed)
+  _ = init("split", ["plant", "visit"], 50)
+  first = Release {}.add_entries(List.filled_by(10, _ => draw_entry(edit rng, 0, 40)))
+  second = first.add_entries(List.filled_by(3, _ => draw_entry(edit rng, 0, 40)))
+  entries = List.filled_by(12, _ => draw_entry(edit rng, 30, 50))
+  save_month(entries)
+  check_screening(entries, second, ScreenOptions { held: false, relabel: false, link: [] })
 }
 
 // Trains on a record with this id and label, and expects to read just those back from its list.
