@@ -6,7 +6,7 @@ proof fn chain_links(tags: [Tag], chain: Chain, a: Int, b: Int) {
   claim are_linked(tags, a, b)
 }
 
-proof fn linked_to_itself(tags: [Tag], a: Int) {
+pub proof fn linked_to_itself(tags: [Tag], a: Int) {
   claim are_linked(tags, a, a)
 
   chain_links(tags, Chain { records: [a] }, a, a)
@@ -19,7 +19,7 @@ pub proof fn linked_directly(tags: [Tag], a: Int, b: Int) {
   chain_links(tags, Chain { records: [a, b] }, a, b)
 }
 
-proof fn linked_through(tags: [Tag], a: Int, b: Int, c: Int) {
+pub proof fn linked_through(tags: [Tag], a: Int, b: Int, c: Int) {
   claim if are_linked(tags, a, b) and are_linked(tags, b, c) { are_linked(tags, a, c) }
 
   prove every first: Chain {
@@ -33,7 +33,18 @@ proof fn linked_through(tags: [Tag], a: Int, b: Int, c: Int) {
   }
 }
 
-spec fn keeps_tags_together(groups: [Size], tags: [Tag]) -> Bool {
+pub proof fn more_tags_keep_links(tags: [Tag], more: [Tag], a: Int, b: Int) {
+  require every tag in tags { more.has(tag) }
+  claim if are_linked(tags, a, b) { are_linked(more, a, b) }
+
+  prove every chain: Chain {
+    if leads(tags, chain.records, a, b) { are_linked(more, a, b) }
+  } by {
+    chain_links(more, chain, a, b)
+  }
+}
+
+pub spec fn keeps_tags_together<T: Exact>(groups: [T], tags: [Tag]) -> Bool {
   every x in tags {
     every y in tags {
       if x.column == y.column and x.value == y.value {
@@ -43,7 +54,7 @@ spec fn keeps_tags_together(groups: [Size], tags: [Tag]) -> Bool {
   }
 }
 
-proof fn chain_stays_in_group(groups: [Size], tags: [Tag], chain: [Int], a: Int, b: Int) {
+proof fn chain_stays_in_group<T: Exact>(groups: [T], tags: [Tag], chain: [Int], a: Int, b: Int) {
   require keeps_tags_together(groups, tags), leads(tags, chain, a, b)
   claim groups.get(a) == groups.get(b)
 
@@ -52,7 +63,7 @@ proof fn chain_stays_in_group(groups: [Size], tags: [Tag], chain: [Int], a: Int,
   }
 }
 
-proof fn links_stay_in_group(groups: [Size], tags: [Tag], a: Int, b: Int) {
+pub proof fn links_stay_in_group<T: Exact>(groups: [T], tags: [Tag], a: Int, b: Int) {
   require keeps_tags_together(groups, tags)
   claim if are_linked(tags, a, b) { groups.get(a) == groups.get(b) }
 
