@@ -164,16 +164,45 @@ fn read_rows(text: Str, link_columns: [Text]) -> Batch {
   Batch { rows, ignored_columns }
 }
 
+spec fn has_id(cells: [Text], at: Int, ids: Set<Text>) -> Bool {
+  0 <= at < cells.size and ids.has(unicode.trim(cells[at]))
+}
+
+// Says that `output` reads back as the header of `text`, and then just its rows with these ids.
+pub spec fn is_selection(output: Str, text: Str, ids: Set<Text>) -> Bool {
+  opaque
+  any table: List<List<Text>> {
+    is_table_of(table, text) and table.size > 0 and any at, name in table[0] {
+      rows = table[1..].filter(cells => has_id(cells, at, ids))
+      normalized(name) == "id" and is_table_of([table[0]] + rows, output)
+    }
+  }
+}
+
 // Returns the header and the rows with these ids, from a text that `parse` has accepted.
 pub fn select_rows(text: Str, ids: Set<Text>) -> Text {
+  claim if succeeds { is_selection(result, text, ids) }
+
   table = csv.rows(text, ',') catch csv.ParseError(error) { fail Problem.malformed(error) }
   id_at = position(table[0].map(name => normalized(name)), "id")
+  write_table([table[0]] + table[1..].filter(cells => ids.has(unicode.trim(cells[id_at]))))
+}
+
+fn write_table(table: [List<Text>]) -> Text {
+  require every cells in table { cells.size > 0 }
+  claim is_table_of(table, result)
+
   var writer = csv.Writer.for_programs(',', line_ending: :lf)
-  writer.write_row(table[0])
-  for cells in table[1..] {
-    if ids.has(unicode.trim(cells[id_at])) { writer.write_row(cells) }
+  for at, cells in table {
+    invariant not writer.escapes_formulas() and writer.separator_byte() == ','
+    invariant csv.is_written_table(writer.pending_text(), table[..at], ',', false)
+
+    spec before = writer.pending_text()
+    writer.write_row(cells)
+    proof csv.written_table_grows(writer.pending_text(), before, table, at, writer)
   }
 
+  proof csv.written_table_reads_back(writer.pending_text(), table, ',', false)
   writer.take_text()
 }
 
