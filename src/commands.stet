@@ -187,6 +187,39 @@ pub ScreenOptions is cli.Cli { link as "--link COLUMN" }
 
 // The rows go to standard output, so the report goes to standard error.
 pub fn screen(folder: Path, file: Path, options: ScreenOptions) -> Text {
+  claim never uses files except [files.read, io.lock]
+
+  // What's screened is the version that `add` would make from this file and these options.
+  claim before screening.screen(before, after) {
+    last io.read_text(path, _) returned text
+      and path == file
+      and last store.load returned was
+      and last descriptions.parse(parsed, columns) returned batch
+      and parsed == text
+      and was.link_columns.is_prefix_of(columns)
+      and (every column in options.link { columns.has(normalized(column)) })
+      and last intake.plan(known, rows, policy) returned change
+      and promises.is_made_of(known, was.changes)
+      and rows == batch.rows
+      and (policy.is_trained, policy.may_relabel) == (false, options.relabel)
+      and identical(before, Divide.after(was.changes))
+      and identical(after, Divide.after(was.changes + [change]))
+  }
+
+  // Each record has all its rows printed either with --held or without, and none the other way.
+  claim if succeeds {
+    last io.read_text returned text
+      and last descriptions.parse returned batch
+      and last screening.screen(_, after) returned found
+      and last descriptions.select_rows(_, ids) returned _
+      and descriptions.is_selection(result, text, ids)
+      and every row in batch.rows {
+        ids.has(row.id)
+          == (options.held
+            == any number in found.held { after.dataset.records[number].id == row.id })
+      }
+  }
+
   text = io.read_text(file)
   var ledger = load_between_adds(folder)
   dry_run = AddOptions {

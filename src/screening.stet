@@ -79,6 +79,15 @@ pub fn screen(before: Divide, after: Divide) -> Screening {
     costs_another(after.dataset, before.standings.size, result.held, one)
   }
 
+  // The counts are of the test records that the kept records withdraw, and that the whole file
+  // does.
+  claim result.remaining == before.list(:test).count(number => {
+    leaks_without(after.dataset, before.standings.size, result.held, number)
+  })
+
+  claim result.remaining + result.spared
+    == before.list(:test).count(number => after.standings[number] == :withdrawn)
+
   dataset = after.dataset
   known = before.standings.size
 
