@@ -95,12 +95,12 @@ pub fn screen(before: Divide, after: Divide) -> Screening {
   leaked = find_exposed_among(dataset, known, number => number < known)
   prove every number, each in leaked { each == leaks_anyway(dataset, known, number) }
   tested = List.filled_by(leaked.size, number => number < known and not leaked[number])
-  doubts = find_shared(dataset.tags, tested, number => number >= known)
+  doubts = find_shared(dataset.tags, tested, List.filled_by(tested.size, number => number >= known))
   prove every number, doubt in doubts { (doubt is not none) == is_doubtful(dataset, known, number) }
 
   exposed = find_exposed_among(dataset, known, number => doubts[number] is none)
   prove every number, each in exposed { each == leaks_beyond_doubt(dataset, known, number) }
-  dangers = find_shared(dataset.tags, exposed, number => doubts[number] is not none)
+  dangers = find_shared(dataset.tags, exposed, doubts.map(doubt => doubt is not none))
   prove every number, danger in dangers { (danger is not none) == is_held(dataset, known, number) }
   var held = List<Size>()
   for number, danger in dangers {
@@ -125,13 +125,13 @@ fn find_exposed_among(dataset: Dataset, known: Size, is_included: fn(Size) -> Bo
 }
 
 // For each candidate that shares a link value with a marked record, finds that record's tag.
-fn find_shared(tags: [Tag], marked: [Bool], is_candidate: fn(Size) -> Bool) -> List<Size?> {
-  require every tag in tags { tag.record < marked.size }
+fn find_shared(tags: [Tag], marked: [Bool], candidates: [Bool]) -> List<Size?> {
+  require candidates.size == marked.size, every tag in tags { tag.record < marked.size }
 
   claim result.size == marked.size
   claim every number, found in result {
     (found is not none)
-      == (is_candidate(number)
+      == (candidates[number]
         and any other, is_marked in marked { is_marked and share_a_tag(tags, number, other) })
   }
 
@@ -154,12 +154,12 @@ fn find_shared(tags: [Tag], marked: [Bool], is_candidate: fn(Size) -> Bool) -> L
   for count, tag in tags {
     invariant shared.size == marked.size and every number, found in shared {
       (found is not none)
-        == (is_candidate(number) and any done in tags[..count] {
+        == (candidates[number] and any done in tags[..count] {
           done.record == number and marked_tags.has((done.column, done.value))
         })
     }
 
-    if is_candidate(tag.record) and marked_tags.get((tag.column, tag.value)) is some(at) {
+    if candidates[tag.record] and marked_tags.get((tag.column, tag.value)) is some(at) {
       shared[tag.record] = at
     }
   }
