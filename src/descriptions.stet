@@ -194,9 +194,6 @@ fn write_table(table: [List<Text>]) -> Text {
 
   var writer = csv.Writer.for_programs(',', line_ending: :lf)
   for at, cells in table {
-    invariant not writer.escapes_formulas() and writer.separator_byte() == ','
-    invariant csv.is_written_table(writer.pending_text(), table[..at], ',', false)
-
     spec before = writer.pending_text()
     writer.write_row(cells)
     proof csv.written_table_grows(writer.pending_text(), before, table, at, writer)

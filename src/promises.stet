@@ -69,7 +69,7 @@ pub proof fn related_rows_stay_together(
   if Divide.after(changes) returns divide {
     // Both rows' tags are still there, so their records are linked directly.
     prove has_row(divide.dataset.records, divide.dataset.tags, a)
-    prove has_row(divide.dataset.records, divide.dataset.tags, b)
+    prove has_row(divide.dataset.records, divide.dataset.tags, b)  // As for a.
     prove every x, first in divide.dataset.records {
       every y, second in divide.dataset.records {
         if first.id == a.id and second.id == b.id { are_linked(divide.dataset.tags, x, y) }

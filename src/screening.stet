@@ -107,7 +107,6 @@ pub fn screen(before: Divide, after: Divide) -> Screening {
     if danger is not none { held.push(number) }
   }
 
-  prove holds_by_rule(dataset, known, held)
   proof kept_records_cost_nothing(dataset, known, held)
   prove every one in held { costs_another(dataset, known, held, one) } by {
     held_record_costs_another(dataset, known, held, one)

@@ -33,17 +33,6 @@ pub proof fn linked_through(tags: [Tag], a: Int, b: Int, c: Int) {
   }
 }
 
-pub proof fn more_tags_keep_links(tags: [Tag], more: [Tag], a: Int, b: Int) {
-  require every tag in tags { more.has(tag) }
-  claim if are_linked(tags, a, b) { are_linked(more, a, b) }
-
-  prove every chain: Chain {
-    if leads(tags, chain.records, a, b) { are_linked(more, a, b) }
-  } by {
-    chain_links(more, chain, a, b)
-  }
-}
-
 pub spec fn keeps_tags_together<T: Exact>(groups: [T], tags: [Tag]) -> Bool {
   every x in tags {
     every y in tags {

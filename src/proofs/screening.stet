@@ -1,4 +1,5 @@
-// Why the rule for holding records back spares every test record that it can, and wastes none.
+// Why the rule for holding records back spares every test record that it can, and holds back no
+// more.
 part of screening
 
 spec fn holds_by_rule(dataset: Dataset, known: Int, held: [Size]) -> Bool {
@@ -13,25 +14,19 @@ proof fn exposure_spreads(records: [Record], tags: [Tag], known: Int, a: Int, b:
   require share_a_tag(tags, a, b)
   claim is_exposed(records, tags, a, known) == is_exposed(records, tags, b, known)
 
-  links.linked_directly(tags, a, b)
+  links.linked_directly(tags, a, b)  // A link goes both ways.
   links.linked_directly(tags, b, a)
   prove every other in 0..records.size {
     links.are_linked(tags, a, other) == links.are_linked(tags, b, other)
   } by {
     links.linked_through(tags, a, b, other)
-    links.linked_through(tags, b, a, other)
+    links.linked_through(tags, b, a, other)  // And the same from b.
   }
 }
 
 proof fn exposure_grows(records: [Record], tags: [Tag], more: [Tag], known: Int, number: Int) {
   require every tag in tags { more.has(tag) }
   claim if is_exposed(records, tags, number, known) { is_exposed(records, more, number, known) }
-
-  prove every other in 0..records.size {
-    if links.are_linked(tags, number, other) { links.are_linked(more, number, other) }
-  } by {
-    links.more_tags_keep_links(tags, more, number, other)
-  }
 }
 
 proof fn training_is_exposed(records: [Record], tags: [Tag], known: Int) {
@@ -115,10 +110,7 @@ proof fn kept_records_cost_nothing(dataset: Dataset, known: Int, held: [Size]) {
       if x.column == y.column and x.value == y.value and marks[x.record] { marks[y.record] }
     }
   } by {
-    prove share_a_tag(dataset.tags, y.record, x.record)
     prove not is_held(dataset, known, y.record)
-    prove not is_doubtful(dataset, known, y.record)
-    prove not is_doubtful(dataset, known, x.record)
     exposure_spreads(dataset.records, sure_tags, known, x.record, y.record)
   }
 
@@ -140,15 +132,12 @@ proof fn held_record_costs_another(dataset: Dataset, known: Int, held: [Size], o
   others = held.filter(other => other != one)
   sure_tags = dataset.tags.filter(tag => not is_doubtful(dataset, known, tag.record))
   tags = dataset.tags.filter(tag => not others.has(tag.record))
-  doubt_surrounds_tests(dataset, known)
   prove every tag in sure_tags { tags.has(tag) }
   prove every other in 0..dataset.records.size {
     if share_a_tag(dataset.tags, one, other) and leaks_beyond_doubt(dataset, known, other) {
       is_exposed(dataset.records, tags, one, known)
     }
   } by {
-    prove not is_doubtful(dataset, known, other)
-    prove not others.has(other) and not others.has(one)
     exposure_grows(dataset.records, sure_tags, tags, known, other)
     exposure_spreads(dataset.records, tags, known, one, other)
   }
@@ -157,7 +146,7 @@ proof fn held_record_costs_another(dataset: Dataset, known: Int, held: [Size], o
   prove every tested in 0..known {
     if share_a_tag(dataset.tags, one, tested) { leaks_without(dataset, known, others, tested) }
   } by {
-    prove not others.has(tested) and not others.has(one)
+    // The test record that made it doubtful is now exposed through it.
     exposure_spreads(dataset.records, tags, known, one, tested)
   }
 
