@@ -62,8 +62,8 @@ None.
 - `status` names today's link columns, even for a version from before one of them was added.
 - `compare` prints the latest labels, or those of `--as-of`. It keeps a record whose label only one
   release was trained on, and says how many there are.
-- `add`, `status` and `compare` refuse to run if a folder such as v7 is newer than the ledger, which
-  must then be an old copy. `list` still prints the versions that it has.
+- `add`, `screen`, `status` and `compare` refuse to run if a folder such as v7 is newer than the ledger,
+  which must then be an old copy. `list` still prints the versions that it has.
 - If a file has nothing new, `add` tells of the latest version's leaks again, in case that report was lost.
 - If one of the latest version's files is missing, `add` writes them again and reports that version's
   leaks, even if it brings new records. An earlier version's files stay missing.

@@ -39,6 +39,37 @@ February's e1 shows a training plant on a test visit, so `add` reports:
     New leaks: 1 test record withdrawn
       b1 -[visit=v2]- e1 -[plant=p2]- a3
 
+## Each month
+Screen the month's file first, to leave out the few pictures that would cost test records. In place
+of February's two `add` lines above:
+
+```sh
+unseen screen february.csv > kept.csv         # read the report that it prints
+unseen screen february.csv --held > held.csv  # set these pictures aside
+unseen add kept.csv --dry-run
+unseen add kept.csv
+```
+
+`screen` changes and remembers nothing. It takes `--relabel` and `--link`, which `add` then needs too,
+and refuses what a dry run would. Its report goes to standard error:
+
+    Test records spared: 1
+    New leaks that remain: 0
+    Records kept: 1
+    Records held back: 1
+      b1 -[visit=v2]- e1 -[plant=p2]- a3
+
+- **Neither train nor test on a held-back picture.** It's linked to both sides, and is on no list.
+- **A file that has those pictures again must be screened again,** since `add` takes in all that it's given.
+- **Read the chains.** The second record in each is the one that's held back. It may reveal that known
+  records really are related, as a duplicate can. Then the leak is real, and leaving the record out
+  only hides it, so add that record anyway.
+
+Known records are always kept, and the leaks that remain are those that their new links show. A new
+record is *doubtful* if it shares a link value with a test record that's still active after that. It's
+held back if it's also linked to a training record, directly or through records that aren't doubtful.
+The rows that are printed keep their order, their columns and each cell's text.
+
 ## Input
 A UTF-8 CSV file with the columns `id`, `label` and every link column. Other columns are ignored.
 Records are linked if they have the same value in the same link column, so a value has to be unique
@@ -70,7 +101,7 @@ Everything is in ./split, or the folder that `--dir` names. **Back up ledger.jso
 split's only memory. Each version's folder has train.csv, test.csv, withdrawn.csv and leaks.csv.
 `status VERSION` prints a checksum, which is `cat train.csv test.csv withdrawn.csv | sha256sum`.
 
-`add`, `status` and `compare` take the newest train.csv, test.csv and withdrawn.csv, each from the
+`add`, `screen`, `status` and `compare` take the newest train.csv, test.csv and withdrawn.csv, each from the
 highest-numbered folder that has it, and refuse to run unless it's the ledger's list, byte for byte.
 Restore the right ledger or, if the list was edited or damaged, delete it. A missing list is no reason
 to refuse, and `list` still prints. This check can't notice:
@@ -98,19 +129,21 @@ The proofs are about commands that finish, and rely on the claims of Stet's own 
 | Every record and link in a file that `add` accepts is in the ledger that it saves, or was there already. None is made up. | Which spellings count as the same link value is only tested. So are corrected labels, and which files are refused. |
 | An id that's on one version's training list is on no version's test list. | It's about one ledger, and ids that are spelled exactly alike. |
 | A file that `add` accepts never gives a column a second spelling of a whole number, or of an id with accents. | What counts as a spelling is only tested. So is accepting the files that have none. |
-| `add`, `status` and `compare` refuse a ledger that has a later version's folder beside it, or that differs by a byte from the newest copy of a list. | Finding those folders and files by their names is only tested. So is accepting a ledger that agrees with them. |
+| `add`, `screen`, `status` and `compare` refuse a ledger that has a later version's folder beside it, or that differs by a byte from the newest copy of a list. | Finding those folders and files by their names is only tested. So is accepting a ledger that agrees with them. |
 | No record on a test list is linked to one on its training list, by a chain of any length. Two rows with the same link value are never on both, whichever files they came in. | A column links only the rows that were added since it was named. |
 | `add` only starts to link by a column if its file has a row for every known record. | The count and the record that a refusal names are only tested. An earlier release may have started a column without those rows: describe them again. |
 | A test record is withdrawn exactly if it's linked to a training record, and a leak is found for each new withdrawal. | The chains, and that `add` prints and writes those leaks, are only tested. |
 | `add` keeps every version that it read, and the one that it makes can be rebuilt. A later ledger gives every version that an earlier one did, byte for byte, and `list` prints the one that's asked for. The text that's saved reads back as the same ledger. | That the CSV shows a list's ids and labels, and goes in the right file, is only tested. So is reading a ledger from before there were seals. |
 | `add` makes no version until it has found or written the files of the one before. | That those are all four files, and that the leaks it then reports are the right ones, is only tested. |
+| `screen` holds back exactly the records that its rule says, and never a known one. The kept records' links join no test record to an existing training record, unless the known records' links alone do. Any one held-back record's links would join another. | That `add` accepts the kept rows, and then withdraws just those test records, is only tested. So are the chains, the printed report, and that it refuses what a dry run does. |
+| Each record in a screened file has all its rows printed either with `--held` or without it, in the file's order and cell for cell. `screen` writes no file. | The quoting and line ends, and that blank rows are dropped, are only tested. |
 | `compare` picks exactly the records that are on both test lists and have no known link to either training list, once each. | The counts in its summary, and when it refuses to run, are only tested. |
 | Placing new groups leaves each of their labels trained on. It's tested too, unless each new group with that label has all that some label is trained on. | Forming those groups, counting the records that are already placed, and giving each record its group's side are only tested. |
 
 Checked at run time:
 - A version's lists are compared with their saved checksum whenever they're rebuilt, and a ledger
   that fails this is refused.
-- `add`, `status` and `compare` also check the ledger's seal, a checksum of all that it holds, so they
+- `add`, `screen`, `status` and `compare` also check the ledger's seal, a checksum of all that it holds, so they
   refuse one with a damaged link or setting. The seal finds accidents, and won't stop a forger.
 
 Only tested, besides the above:
@@ -119,6 +152,7 @@ Only tested, besides the above:
 - That a kill, a power cut, a failing disk or a second run leaves a whole version or none in the
   ledger. The next `add` writes any of its files that are missing.
 
-A slow model checks generated months, with every option of `add` and `compare`.
+A slow model checks generated months, with every option of `add`, `screen` and `compare`. It also
+adds the kept rows to a copy of the split, alone and with each held-back record.
 
 NOTES.md has the open questions and the smaller rules.
