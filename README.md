@@ -60,7 +60,8 @@ and refuses what a dry run would. Its report goes to standard error:
       b1 -[visit=v2]- e1 -[plant=p2]- a3
 
 - **Neither train nor test on a held-back picture.** It's linked to both sides, and is on no list.
-- **A file that has those pictures again must be screened again,** since `add` takes in all that it's given.
+- **A file that has those pictures again must be screened again,** since `add` takes in all that
+  it's given.
 - **Read the chains.** The second record in each is the one that's held back. It may reveal that known
   records really are related, as a duplicate can. Then the leak is real, and leaving the record out
   only hides it, so add that record anyway.
@@ -136,7 +137,7 @@ The proofs are about commands that finish, and rely on the claims of Stet's own 
 | `add` keeps every version that it read, and the one that it makes can be rebuilt. A later ledger gives every version that an earlier one did, byte for byte, and `list` prints the one that's asked for. The text that's saved reads back as the same ledger. | That the CSV shows a list's ids and labels, and goes in the right file, is only tested. So is reading a ledger from before there were seals. |
 | `add` makes no version until it has found or written the files of the one before. | That those are all four files, and that the leaks it then reports are the right ones, is only tested. |
 | `screen` holds back exactly the records that its rule says, and never a known one. The kept records' links join no test record to an existing training record, unless the known records' links alone do. Any one held-back record's links would join another. | That `add` accepts the kept rows, and then withdraws just those test records, is only tested. So are the chains, the printed report, and that it refuses what a dry run does. |
-| Each record in a screened file has all its rows printed either with `--held` or without it, in the file's order and cell for cell. `screen` writes no file. | The quoting and line ends, and that blank rows are dropped, are only tested. |
+| Each record in a screened file has all its rows printed either with `--held` or without it, in the file's order and cell for cell. `screen` writes no file. | The quoting and line ends, and that blank rows are dropped, are only tested. It does take the folder's lock, which that proof leaves out. |
 | `compare` picks exactly the records that are on both test lists and have no known link to either training list, once each. | The counts in its summary, and when it refuses to run, are only tested. |
 | Placing new groups leaves each of their labels trained on. It's tested too, unless each new group with that label has all that some label is trained on. | Forming those groups, counting the records that are already placed, and giving each record its group's side are only tested. |
 
