@@ -1,7 +1,10 @@
 # Notes
 
 ## Open questions about the spec
-None.
+- Is it right that `add --test` refuses a file whose new records can't all be tested? That's a file
+  with a new record that's linked to training (rule 2), or with a label in a new group that nothing is
+  trained on (rule 6). It could send those groups to training instead, but then one picture would cost
+  its whole visit for good. After a refusal, that picture can be left out.
 
 ## Rules that must always hold
 1. A record that has ever been in training never enters a test set.
@@ -23,6 +26,9 @@ None.
 13. `screen` holds nothing back needlessly: adding any one held-back record to the kept ones would
     withdraw another test record.
 14. Every record in a screened file is either kept or held back, with all its rows.
+15. `--test` has no say in where a known record goes.
+16. A dry run with `--test` gives the counts that the real run would.
+17. `--test` is for one file. Every file without it is placed by the usual rules.
 
 ## Other rules
 - A withdrawn record isn't trained on. It stays on a list of its own.
@@ -33,6 +39,10 @@ None.
   pictures is tested for the sake of its one orchid, even if that leaves three to train on.
 - Links outrank both: a new label that arrives linked only to test records is tested, and isn't
   trained on until another group brings it.
+- `--test` goes by the links and labels as they'd be after its file, so with any that the file corrects
+  or gives to known records. A link to a withdrawn record is a link to training.
+- `--test` makes its own refusals last: links, and then labels. Each counts what's in the way. The first
+  shows the shortest chain, and the second names a record. If several would do, it's the first by id.
 - A link isn't taken back, even a wrong one.
 - Odd but valid CSV is accepted. A file that's cut short in its last cell gives a wrong link, and two
   cells that hold just a `"` make one cell of the rows between them.
@@ -55,8 +65,9 @@ None.
 - `screen` prints a chain for every held-back record, in order of that record's id. The link from the
   test record is one of the eight that are shown.
 - `screen` drops the byte-order mark that begins a file. One in a cell is part of that cell's text.
-- `screen` refuses whatever `add --dry-run` does, even for a row that would be held back, and like it
-  waits for a running `add`. It changes and remembers nothing, and writes no missing files.
+- `screen` refuses whatever `add --dry-run` does with the same options, even for a row that would be
+  held back, and like it waits for a running `add`. It changes and remembers nothing, and writes no
+  missing files.
 - A refused `--link` counts the missing records, and names the one that arrived first, whichever list
   it's on. A column that an earlier release began to link without the old records stays in use.
 - `status` names today's link columns, even for a version from before one of them was added.
