@@ -57,7 +57,7 @@ pub fn add(folder: Path, file: Path, options: AddOptions) -> Text {
       and promises.is_made_of(known, was.changes)
       and rows == batch.rows
       and policy.test_percent == now.test_percent
-      and (policy.is_trained, policy.may_relabel) == (options.trained, options.relabel)
+      and (policy.side == :train, policy.may_relabel) == (options.trained, options.relabel)
       and now.changes.last() == change
   }
 
@@ -153,7 +153,7 @@ fn plan_file(edit ledger: Ledger, text: Str, options: AddOptions) -> Plan {
   policy = intake.Policy {
     test_percent: ledger.test_percent,
     may_relabel: options.relabel,
-    is_trained: options.trained,
+    side: if options.trained { :train } else { none },
   }
 
   change = intake.plan(before.dataset, batch.rows, policy)
@@ -201,7 +201,8 @@ pub fn screen(folder: Path, file: Path, options: ScreenOptions) -> Text {
       and last intake.plan(known, rows, policy) returned change
       and promises.is_made_of(known, was.changes)
       and rows == batch.rows
-      and (policy.is_trained, policy.may_relabel) == (false, options.relabel)
+      and policy.side is none
+      and policy.may_relabel == options.relabel
       and identical(before, Divide.after(was.changes))
       and identical(after, Divide.after(was.changes + [change]))
   }

@@ -1,5 +1,5 @@
 // Works out the change that a batch of descriptions makes to the dataset.
-import ./dataset { Change, Correction, Dataset, Record }
+import ./dataset { Change, Correction, Dataset, Record, Side }
 import ./descriptions { Description }
 import ./links { Tag, find_groups }
 import ./placement { Group, Percent, Tally }
@@ -31,7 +31,9 @@ pub data Policy {
   test_percent: Percent,
   // A changed label may mean that an id was reused for another picture, so it has to be asked for.
   may_relabel: Bool = false,
-  is_trained: Bool = false,  // Models from before the split have been trained on the whole batch.
+  // The side for every arrival, if one was asked for. Training is for a batch that models from
+  // before the split have been trained on.
+  side: Side? = none,
 }
 
 // Says that one of the records has this row's id, and a tag for each of its links.
@@ -80,18 +82,23 @@ spec fn respells_nothing(known: Dataset, change: Change) -> Bool {
 pub fn plan(known: Dataset, rows: [Description], policy: Policy) -> Change {
   claim if succeeds { takes_in(known, result, rows) }
   claim if succeeds { respells_nothing(known, result) }
-  claim if succeeds and policy.is_trained {
-    every record in result.arrivals { record.side == :train }
+  claim if succeeds and policy.side is some(side) {
+    every record in result.arrivals { record.side == side }
   }
 
   // Only a link can withdraw a test record, so one in such a batch would stay on the list.
-  if policy.is_trained and known.records.any(record => record.side == :test) {
+  if policy.side == :train and known.records.any(record => record.side == :test) {
     fail Problem.has_test_records
   }
 
   var change = find_news(known, rows, policy.may_relabel)
   if find_respelling(known, rows) is some(found) { fail Problem.respelled(found) }
-  if not policy.is_trained { place_arrivals(known, edit change, policy.test_percent) }
+  if policy.side is some(side) {
+    for edit arrival in change.arrivals { arrival.side = side }
+  } else {
+    place_arrivals(known, edit change, policy.test_percent)
+  }
+
   change
 }
 
@@ -229,7 +236,7 @@ fn place_arrivals(known: Dataset, edit change: Change, test_percent: Percent) {
   }
 
   sides = placement.place(new_groups.values(), settled, test_percent)
-  var side_of_group = Map<Size, dataset.Side>()
+  var side_of_group = Map<Size, Side>()
   for at, group in new_groups.keys() { side_of_group[group] = sides[at] }
   for at, edit arrival in change.arrivals {
     if side_of_group.get(groups[known_count + at]) is some(side) { arrival.side = side }

@@ -176,21 +176,21 @@ fn first_respelling(saved: [[Value; 3]], file: [[Value; 3]]) -> Text? {
   none
 }
 
-fn refusal(known: Dataset, text: Str, is_trained: Bool) -> Text? {
+fn refusal(known: Dataset, text: Str, side: Side?) -> Text? {
   given = rows(text)
-  _ = plan(known, given, Policy { test_percent: 20, is_trained }) catch e { return e.message() }
+  _ = plan(known, given, Policy { test_percent: 20, side }) catch e { return e.message() }
   none
 }
 
 test "a file is refused exactly if it gives a column a second spelling" (
   saved: List<[Value; 3]>,
   file: List<[Value; 3]>,
-  is_trained: Bool,
+  side: Side?,
 ) {
   lines = file.map(
     row => "{row[0].spelled("id")},oak,{row[1].spelled("plant")},{row[2].spelled("visit")}\n"
   )
-  message = refusal(dataset_of(saved), lines.join(""), is_trained)
+  message = refusal(dataset_of(saved), lines.join(""), side)
   if first_respelling(saved, file) is some(start) {
     expect message?.starts_with(start) == true
   } else {
@@ -216,7 +216,7 @@ test "known spellings are accepted, and so are other columns' and other numbers"
 }
 
 test "a third spelling is refused, even on a known record or after a known spelling" {
-  expect refusal(with_two_spellings(), "b1,oak,12.0,\na3,oak, 12.00 ,\n", each(false, true))
+  expect refusal(with_two_spellings(), "b1,oak,12.0,\na3,oak, 12.00 ,\n", each(none, :train, :test))
     == "line 3: the plant '12.00' is another spelling of '12'; write it the same way each time"
 }
 
