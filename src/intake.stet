@@ -1,6 +1,8 @@
 // Works out the change that a batch of descriptions makes to the dataset.
 import ./dataset { Change, Correction, Dataset, Record, Side }
 import ./descriptions { Description }
+import ./divide { Divide }
+import ./leaks { Leak }
 import ./links { Tag, find_groups }
 import ./placement { Group, Percent, Tally }
 import ./spellings { Respelling, find_respelling, has_value, is_respelling }
@@ -11,6 +13,8 @@ pub type Problem =
   | has_test_records
   | respelled(Respelling)
   | undescribed(count: Size, first: Text)
+  | linked_to_training(count: Size, nearest: Leak)
+  | untrained_labels(count: Size, first: Record)
 
 pub fn Problem.message(self) -> Text {
   match self {
@@ -24,6 +28,12 @@ pub fn Problem.message(self) -> Text {
     :undescribed(count, first) =>
       "a new link column needs a row for every known record, but the file is missing "
         + "{count.with_noun("record", "records")}, starting with {first}"
+    :linked_to_training(count, nearest) =>
+      "--test can't be used, as {count.with_noun("new record is", "new records are")} linked to "
+        + "training: {nearest.chain}; leave {nearest.id} out, or correct the links"
+    :untrained_labels(count, first) =>
+      "--test would leave {count.with_noun("label", "labels")} with nothing to train on, starting "
+        + "with '{first.label}' on {first.id}; leave that label's records out, or train on others first"
   }
 }
 
@@ -111,6 +121,34 @@ pub fn check_all_described(known: Dataset, rows: [Description]) {
   described = Set.of(rows.map(row => row.id[..]))
   missing = known.records.filter(record => not described.has(record.id))
   if missing.first() is some(first) { fail Problem.undescribed(missing.size, first.id) }
+}
+
+// `after` is the version that follows `before`, with every arrival on the test side. What can't be
+// tested is refused and not trained on, since one picture would cost its whole group for good.
+pub fn check_testable(before: Divide, after: Divide) {
+  known = before.standings.size
+  linked = after.list(:withdrawn).filter(number => number >= known)
+  if not linked.is_empty() {
+    fail Problem.linked_to_training(linked.size, leaks.nearest(before, after.dataset, linked))
+  }
+
+  untrained = find_untrained(after, known).map(number => after.dataset.records[number])
+  if untrained.first() is some(first) {
+    fail Problem.untrained_labels(Set.of(untrained.map(record => record.label)).size, first)
+  }
+}
+
+// Returns the records whose label isn't trained on, in the groups that have no `known` record.
+fn find_untrained(divide: Divide, known: Size) -> List<Size> {
+  records = divide.dataset.records
+  trained = Set.of(divide.list(:train).map(number => records[number].label[..]))
+  groups = find_groups(records.size, divide.dataset.tags)
+  var untrained = List<Size>()
+  for number, record in records {
+    if groups[number] >= known and not trained.has(record.label) { untrained.push(number) }
+  }
+
+  untrained
 }
 
 // Returns the new records, tags and labels. The records are in training until they've been placed.

@@ -52,6 +52,13 @@ pub fn foresee(before: Divide, dataset: Dataset, doubts: [Size?], held: [Size]) 
   })
 }
 
+// Explains whichever of the `linked` records is nearest to training, or the first if several are.
+pub fn nearest(before: Divide, dataset: Dataset, linked: [Size]) -> Leak {
+  routes = find_routes(dataset, before.list(:train), _ => true)
+  number = linked.min_by(each => first_step(routes, each).length) else panic("a record is linked")
+  explain(dataset, routes, number, first_step(routes, number))
+}
+
 // A way to the training record `end`. Its first link is by the tag at `tag`, to the record `next`.
 type Route = arrived | onward(Step)
 data Step { tag: Size, next: Size, end: Size, length: Int }
