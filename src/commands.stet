@@ -29,8 +29,9 @@ pub data AddOptions {
   dry_run: Bool,  // show what would happen, and save nothing
   relabel: Bool,  // accept corrections to the labels of known records
   trained: Bool,  // put them all in training, as earlier models have seen them
+  test: Bool,  // put this file's new records on the test list, even over the test share
   link: List<descriptions.LinkColumn>,  // link by this column too; every known record needs a row
-}
+} where not (test and trained), "--test and --trained can't be used together"
 
 pub AddOptions is cli.Cli { link as "--link COLUMN" }
 
@@ -153,11 +154,12 @@ fn plan_file(edit ledger: Ledger, text: Str, options: AddOptions) -> Plan {
   policy = intake.Policy {
     test_percent: ledger.test_percent,
     may_relabel: options.relabel,
-    side: if options.trained { :train } else { none },
+    side: if options.trained { :train } else if options.test { :test } else { none },
   }
 
   change = intake.plan(before.dataset, batch.rows, policy)
   if has_new_column { intake.check_all_described(before.dataset, batch.rows) }
+  if options.test { intake.check_testable(before, ledger.divide_with(change)) }
   Plan { batch, before, change, has_new_column }
 }
 
@@ -227,6 +229,7 @@ pub fn screen(folder: Path, file: Path, options: ScreenOptions) -> Text {
     dry_run: true,
     relabel: options.relabel,
     trained: false,
+    test: false,
     link: options.link,
   }
 

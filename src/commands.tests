@@ -239,7 +239,8 @@ fn cost_of(entries: [Entry], before: Release, options: ScreenOptions) -> Set<Tex
   io.copy_file("split/ledger.json", "trial/ledger.json")
   io.save("trial/month.csv", file_of(entries))
   (relabel, link) = (options.relabel, options.link)
-  _ = add("trial", "trial/month.csv", AddOptions { dry_run: false, trained: false, relabel, link })
+  plain = AddOptions { dry_run: false, trained: false, test: false, relabel, link }
+  _ = add("trial", "trial/month.csv", plain)
   ids(list("trial", store.load("trial").latest(), :withdrawn)).difference(before.withdrawn)
 }
 
@@ -292,6 +293,7 @@ fn add_month(month: Month, edit entries: List<Entry>, before: Release) -> (Text,
     dry_run: false,
     relabel: month.relabel,
     trained: month.trained,
+    test: false,
     link: if month.link_hash { ["Hash"] } else { [] },
   }
 
@@ -453,7 +455,7 @@ fn draw_entry(edit rng: random.Rng, from: Int, to: Int) -> Entry {
 // Adds these entries, and returns the release that they make.
 fn Release.add_entries(self, entries: [Entry]) -> Release {
   save_month(entries)
-  options = AddOptions { dry_run: false, relabel: false, trained: false, link: [] }
+  options = AddOptions { dry_run: false, relabel: false, trained: false, test: false, link: [] }
   _ = add("split", "month.csv", options)
   var after = @including(entries)
   for entry in entries { after.labels[entry.id] = entry.label }
@@ -488,6 +490,7 @@ fn check_listed_as_given(id: Str, label: Str) {
     dry_run: false,
     relabel: false,
     trained: true,
+    test: false,
     link: [],
   })
 

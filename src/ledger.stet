@@ -105,6 +105,11 @@ pub spec fn is_saved_as(ledger: Ledger, saved: [u8]) -> Bool {
 
 pub fn Ledger.latest(self) -> Size { @changes.size }
 
+// Returns the divide that the next version would have, if it made this change.
+pub fn Ledger.divide_with(self, change: Change) -> Divide {
+  Divide.after(@changes + [change]) catch e { panic("a planned change is invalid: {e}") }
+}
+
 // Adds a version, and returns its divide.
 pub fn Ledger.append(edit self, change: Change) -> Divide {
   claim @changes == if succeeds { old @changes + [change] } else { old @changes }
@@ -115,7 +120,7 @@ pub fn Ledger.append(edit self, change: Change) -> Divide {
     @is_sealed() and identical(@divide_at(@changes.size), result)
   }
 
-  divide = Divide.after(@changes + [change]) catch e { panic("a planned change is invalid: {e}") }
+  divide = @divide_with(change)
   checksum = lists.checksum(divide)
   @changes.push(change)
   @checksums.push(checksum)
