@@ -19,6 +19,7 @@ data Month {
   corrected: List<Id>,  // The file gives these a different label.
   relabel: Bool,
   trained: Bool,
+  test: Bool,  // It gives way to `trained`.
   link_hash: Bool,
 }
 
@@ -232,16 +233,24 @@ fn Release.distance(self, id: Str, doubtful: Set<Text>) -> Int? {
   none
 }
 
-// Really adds a file to a copy of the split, and returns the test records that it withdraws.
-fn cost_of(entries: [Entry], before: Release, options: ScreenOptions) -> Set<Text> {
+// Really adds a file to a copy of the split, which is in the folder "trial".
+fn add_to_copy(entries: [Entry], options: AddOptions) {
   io.remove_tree("trial")
   io.make_folders("trial")
   io.copy_file("split/ledger.json", "trial/ledger.json")
   io.save("trial/month.csv", file_of(entries))
+  _ = add("trial", "trial/month.csv", options)
+}
+
+fn latest_ids(folder: Path, standing: Standing) -> Set<Text> {
+  ids(list(folder, store.load(folder).latest(), standing))
+}
+
+// Returns the test records that a file withdraws from a copy of the split.
+fn cost_of(entries: [Entry], before: Release, options: ScreenOptions) -> Set<Text> {
   (relabel, link) = (options.relabel, options.link)
-  plain = AddOptions { dry_run: false, trained: false, test: false, relabel, link }
-  _ = add("trial", "trial/month.csv", plain)
-  ids(list("trial", store.load("trial").latest(), :withdrawn)).difference(before.withdrawn)
+  add_to_copy(entries, AddOptions { dry_run: false, trained: false, test: false, relabel, link })
+  latest_ids("trial", :withdrawn).difference(before.withdrawn)
 }
 
 fn last_report() -> Text {
@@ -285,6 +294,50 @@ fn check_screening(entries: [Entry], before: Release, options: ScreenOptions) {
   }
 }
 
+// Expects --test to refuse month.csv, which has these entries, if a new record can't be tested.
+// Returns whether they all can.
+fn check_testing(entries: [Entry], before: Release, options: AddOptions) -> Bool {
+  var whole = before.including(entries)
+  for entry in entries { whole.labels[entry.id] = entry.label }
+  linked = whole.reach(before.train).difference(Set.of(before.order)).keys().sorted()
+  if linked.min_by(id => whole.distance(id, Set()) else panic("it's linked")) is some(nearest) {
+    expect add("split", "month.csv", options) fails intake.Problem.linked_to_training(
+      linked.size,
+      leaks.Leak { id: nearest, .. },
+    )
+    return false
+  }
+
+  in_new_groups = new_groups(before, whole).flat_map(group => group.keys()).sorted()
+  untrained = in_new_groups.filter(id => whole.count(before.train, whole.labels[id]) == 0)
+  if untrained.first() is some(first) {
+    labels = Set.of(untrained.map(id => whole.labels[id]))
+    expect add("split", "month.csv", options) fails intake.Problem.untrained_labels(
+      labels.size,
+      dataset.Record { id: first, .. },
+    )
+    return false
+  }
+
+  true
+}
+
+// Adds month.csv with --test. The new records are tested, and the known ones are where they'd be
+// without it.
+fn add_for_testing(entries: [Entry], before: Release, options: AddOptions) -> Text {
+  add_to_copy(entries, AddOptions { ..options, test: false })
+  report = add("split", "month.csv", options)
+  known = Set.of(before.order)
+  arrivals = Set.of(entries.map(entry => entry.id)).difference(known)
+  for standing in Standing.all {
+    usual = latest_ids("trial", standing).intersection(known)
+    expect latest_ids("split", standing)
+      == if standing == :test { usual.union(arrivals) } else { usual }
+  }
+
+  report
+}
+
 // Adds the month's file. What has to be refused is tried first, and then put right.
 fn add_month(month: Month, edit entries: List<Entry>, before: Release) -> (Text, AddOptions) {
   save_month(entries)
@@ -293,7 +346,7 @@ fn add_month(month: Month, edit entries: List<Entry>, before: Release) -> (Text,
     dry_run: false,
     relabel: month.relabel,
     trained: month.trained,
-    test: false,
+    test: month.test and not month.trained,
     link: if month.link_hash { ["Hash"] } else { [] },
   }
 
@@ -314,6 +367,7 @@ fn add_month(month: Month, edit entries: List<Entry>, before: Release) -> (Text,
     save_month(entries)
   }
 
+  if options.test { options.test = check_testing(entries, before, options) }
   check_screening(entries, before, ScreenOptions {
     held: false,
     relabel: options.relabel,
@@ -322,7 +376,12 @@ fn add_month(month: Month, edit entries: List<Entry>, before: Release) -> (Text,
 
   preview = add("split", "month.csv", AddOptions { ..options, dry_run: true })
   expect io.read("split/ledger.json") == saved
-  report = add("split", "month.csv", options)
+  report = if options.test {
+    add_for_testing(entries, before, options)
+  } else {
+    add("split", "month.csv", options)
+  }
+
   expect preview.lines().first_items(3) == report.lines().first_items(3)
   (report, options)
 }
@@ -391,7 +450,7 @@ fn check_months(months: [Month], percent: Percent) {
     } else {
       groups = new_groups(before, after)
       check_rare_labels(after, groups)
-      check_share(after, groups, percent)
+      if not options.test { check_share(after, groups, percent) }
     }
 
     releases.push(after)
@@ -420,6 +479,7 @@ fn draw_month(edit rng: random.Rng) -> Month {
     corrected: [rng.below(16), rng.below(16)],
     relabel: rng.below(2) == 0,
     trained: rng.below(6) == 0,
+    test: rng.below(3) == 0,
     link_hash: rng.below(4) == 0,
   }
 
@@ -477,6 +537,25 @@ test "months with many revisits are screened as the model says" (seed: u64) {
   entries = List.filled_by(12, _ => draw_entry(edit rng, 30, 50))
   save_month(entries)
   check_screening(entries, second, ScreenOptions { held: false, relabel: false, link: [] })
+}
+
+// In the months above, few files for testing have many links and are accepted. Here a record that's
+// linked to training is left out, again and again, until the rest can be tested.
+test "visits for testing are refused or tested as the model says" (seed: u64) {
+  set_time_limit(120s)
+  var rng = random.new(seed)
+  _ = init("split", ["plant", "visit"], 50)
+  before = Release {}.add_entries(List.filled_by(8, _ => draw_entry(edit rng, 0, 20)))
+  var entries = List.filled_by(10, _ => draw_entry(edit rng, 15, 30))
+  options = AddOptions { dry_run: false, relabel: false, trained: false, test: true, link: [] }
+  save_month(entries)
+  while not check_testing(entries, before, options) {
+    exposed = before.including(entries).reach(before.train).difference(Set.of(before.order))
+    entries.retain(entry => entry.id != exposed.keys()[0])
+    save_month(entries)
+  }
+
+  _ = add_for_testing(entries, before, options)
 }
 
 // Trains on a record with this id and label, and expects to read just those back from its list.
