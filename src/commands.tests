@@ -295,8 +295,8 @@ fn check_screening(entries: [Entry], before: Release, options: ScreenOptions) {
 }
 
 // Expects --test to refuse month.csv, which has these entries, if a new record can't be tested.
-// Returns whether they all can.
-fn check_testing(entries: [Entry], before: Release, options: AddOptions) -> Bool {
+// Returns the id that the refusal names.
+fn check_testing(entries: [Entry], before: Release, options: AddOptions) -> Text? {
   var whole = before.including(entries)
   for entry in entries { whole.labels[entry.id] = entry.label }
   linked = whole.reach(before.train).difference(Set.of(before.order)).keys().sorted()
@@ -305,7 +305,7 @@ fn check_testing(entries: [Entry], before: Release, options: AddOptions) -> Bool
       linked.size,
       leaks.Leak { id: nearest, .. },
     )
-    return false
+    return nearest
   }
 
   in_new_groups = new_groups(before, whole).flat_map(group => group.keys()).sorted()
@@ -316,10 +316,10 @@ fn check_testing(entries: [Entry], before: Release, options: AddOptions) -> Bool
       labels.size,
       dataset.Record { id: first, .. },
     )
-    return false
+    return first
   }
 
-  true
+  none
 }
 
 // Adds month.csv with --test. The new records are tested, and the known ones are where they'd be
@@ -367,7 +367,10 @@ fn add_month(month: Month, edit entries: List<Entry>, before: Release) -> (Text,
     save_month(entries)
   }
 
-  if options.test { options.test = check_testing(entries, before, options) }
+  if options.test {
+    options.test = check_testing(entries, before, options) is none
+  }
+
   check_screening(entries, before, ScreenOptions {
     held: false,
     relabel: options.relabel,
@@ -539,19 +542,26 @@ test "months with many revisits are screened as the model says" (seed: u64) {
   check_screening(entries, second, ScreenOptions { held: false, relabel: false, link: [] })
 }
 
-// In the months above, few files for testing have many links and are accepted. Here a record that's
-// linked to training is left out, again and again, until the rest can be tested.
+// The same, with a label that goes by the id's last digit, so that many aren't trained on.
+fn draw_rare_entry(edit rng: random.Rng, from: Int, to: Int) -> Entry {
+  entry = draw_entry(edit rng, from, to)
+  label = "label{entry.id.last_bytes(1)}"
+  Entry { ..entry, label, line: entry.line.replace("oak", label) }
+}
+
+// The months above have few labels, and few files for testing that have many links and are
+// accepted. Here the record that a refusal names is left out, again and again, until the rest can
+// be tested.
 test "visits for testing are refused or tested as the model says" (seed: u64) {
   set_time_limit(120s)
   var rng = random.new(seed)
   _ = init("split", ["plant", "visit"], 50)
-  before = Release {}.add_entries(List.filled_by(8, _ => draw_entry(edit rng, 0, 20)))
-  var entries = List.filled_by(10, _ => draw_entry(edit rng, 15, 30))
+  before = Release {}.add_entries(List.filled_by(8, _ => draw_rare_entry(edit rng, 0, 20)))
+  var entries = List.filled_by(10, _ => draw_rare_entry(edit rng, 15, 30))
   options = AddOptions { dry_run: false, relabel: false, trained: false, test: true, link: [] }
   save_month(entries)
-  while not check_testing(entries, before, options) {
-    exposed = before.including(entries).reach(before.train).difference(Set.of(before.order))
-    entries.retain(entry => entry.id != exposed.keys()[0])
+  while check_testing(entries, before, options) is some(named) {
+    entries.retain(entry => entry.id != named)
     save_month(entries)
   }
 
