@@ -58,12 +58,22 @@ pub fn add(folder: Path, file: Path, options: AddOptions) -> Text {
       and promises.is_made_of(known, was.changes)
       and rows == batch.rows
       and policy.test_percent == now.test_percent
-      and (policy.side == :train, policy.may_relabel) == (options.trained, options.relabel)
+      and (policy.side == :train, policy.side == :test) == (options.trained, options.test)
+      and policy.may_relabel == options.relabel
       and now.changes.last() == change
   }
 
   claim before store.save(_, now) {
     every column in options.link { now.link_columns.has(normalized(column)) }
+  }
+
+  // With --test, every new record is on the test list, and no new group's label goes untrained.
+  claim before store.save(_, now) {
+    last store.load returned was
+      and if options.test {
+        Divide.after(now.changes) returns divide
+          and intake.tests_arrivals(divide, was.changes.flat_map(change => change.arrivals).size)
+      }
   }
 
   // No column starts to link records until every known record has been described with it.

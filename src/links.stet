@@ -37,6 +37,8 @@ pub fn find_groups(record_count: Size, tags: [Tag]) -> List<Size> {
 
   claim result.size == record_count and every group in result { group < record_count }
 
+  claim every number, group in result { group <= number and result[group] == group }
+
   // Two records are in the same group exactly if they're linked.
   claim every a in 0..record_count {
     every b in 0..record_count { (result[a] == result[b]) == are_linked(tags, a, b) }
