@@ -1,7 +1,7 @@
 // Works out the change that a batch of descriptions makes to the dataset.
 import ./dataset { Change, Correction, Dataset, Record, Side }
 import ./descriptions { Description }
-import ./divide { Divide }
+import ./divide { Divide, is_exposed }
 import ./leaks { Leak }
 import ./links { Tag, are_linked, find_groups }
 import ./placement { Group, Percent, Tally }
@@ -88,10 +88,28 @@ spec fn respells_nothing(known: Dataset, change: Change) -> Bool {
   }
 }
 
+// Says that the arrivals' sides cost no test record: one that's linked to an arrival in training is
+// linked to a known training record too.
+pub spec fn costs_no_test_record(known: Dataset, change: Change) -> Bool {
+  (count, tags) = (known.records.size, known.tags + change.tags)
+  every number, record in known.records {
+    every at, arrival in change.arrivals {
+      if record.side == :test and arrival.side == :train and are_linked(tags, number, count + at) {
+        is_exposed(known.records, tags, number, count)
+      }
+    }
+  }
+}
+
 // The result doesn't depend on the order of the rows, and is empty if they say nothing new.
 pub fn plan(known: Dataset, rows: [Description], policy: Policy) -> Change {
   claim if succeeds { takes_in(known, result, rows) }
   claim if succeeds { respells_nothing(known, result) }
+  claim if succeeds { costs_no_test_record(known, result) }
+  claim if succeeds {
+    find_news(known, rows, policy.may_relabel) returns news and result.tags == news.tags
+  }
+
   claim if succeeds and policy.side is some(side) {
     every record in result.arrivals { record.side == side }
   }
@@ -287,10 +305,18 @@ fn place_arrivals(known: Dataset, edit change: Change, test_percent: Percent) {
     change.arrivals[at].id == was.id and change.arrivals[at].label == was.label
   }
 
+  claim costs_no_test_record(known, change)
+
   known_count = known.records.size
   groups = find_groups(known_count + change.arrivals.size, known.tags + change.tags)
   var has_training = List.filled(known_count, false)
   for number, record in known.records {
+    invariant has_training.size == known_count and every group, has in has_training {
+      if has {
+        any other, trained in known.records { trained.side == :train and groups[other] == group }
+      }
+    }
+
     if record.side == :train { has_training[groups[number]] = true }
   }
 
@@ -307,6 +333,9 @@ fn place_arrivals(known: Dataset, edit change: Change, test_percent: Percent) {
 
   var new_groups = Map<Size, Group>()
   for at, edit arrival in change.arrivals {
+    invariant every group, _ in new_groups { group >= known_count }
+    invariant follows_links(change.arrivals, at, groups, has_training)
+
     group = groups[known_count + at]
     if group < known_count {
       arrival.side = if has_training[group] { :train } else { :test }
@@ -320,7 +349,24 @@ fn place_arrivals(known: Dataset, edit change: Change, test_percent: Percent) {
   sides = placement.place(new_groups.values(), settled, test_percent)
   var side_of_group = Map<Size, Side>()
   for at, group in new_groups.keys() { side_of_group[group] = sides[at] }
+  prove every group, _ in side_of_group { group >= known_count }
   for at, edit arrival in change.arrivals {
+    invariant follows_links(change.arrivals, change.arrivals.size, groups, has_training)
+
     if side_of_group.get(groups[known_count + at]) is some(side) { arrival.side = side }
+  }
+}
+
+// Says that each of the first `count` arrivals only trains in a known group if that has training.
+spec fn follows_links(
+  arrivals: [Record],
+  count: Int,
+  groups: [Size],
+  has_training: [Bool],
+) -> Bool {
+  every at, arrival in arrivals {
+    if at < count and arrival.side == :train and groups.get(has_training.size + at) is some(group) {
+      has_training.get(group) != false
+    }
   }
 }

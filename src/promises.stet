@@ -2,7 +2,7 @@
 import ./dataset { Change, Dataset, keeps_assignments }
 import ./descriptions { Batch, Description, describes_text }
 import ./divide { Divide }
-import ./intake { has_row, takes_in }
+import ./intake { Policy, has_row, takes_in }
 import ./ledger { Ledger }
 import ./links { are_linked }
 
@@ -77,6 +77,25 @@ pub proof fn related_rows_stay_together(
     } by {
       links.linked_directly(divide.dataset.tags, x, y)
     }
+  }
+}
+
+// Neither --test nor the share has any say in which list a known record goes to.
+pub proof fn known_records_go_alike(
+  changes: [Change],
+  known: Dataset,
+  rows: [Description],
+  a: Policy,
+  b: Policy,
+) {
+  require is_made_of(known, changes), a.may_relabel == b.may_relabel
+  require changes.size < Size.max_items()
+
+  claim if intake.plan(known, rows, a) returns one
+      and intake.plan(known, rows, b) returns other
+      and Divide.after(changes + [one]) returns first
+      and Divide.after(changes + [other]) returns second {
+    every number in 0..known.records.size { first.standings[number] == second.standings[number] }
   }
 }
 
