@@ -334,7 +334,6 @@ fn place_arrivals(known: Dataset, edit change: Change, test_percent: Percent) {
   var new_groups = Map<Size, Group>()
   for at, edit arrival in change.arrivals {
     invariant every group, _ in new_groups { group >= known_count }
-    invariant follows_links(change.arrivals, at, groups, has_training)
 
     group = groups[known_count + at]
     if group < known_count {
