@@ -14,6 +14,7 @@
 5. Two releases are never compared on a record that's known to be linked to what either was trained on.
 6. A label in a new group is always trained on, and it's tested too if one of its new groups can be
    spared without leaving some label untrained. `--trained` places no groups, so it tests nothing.
+   `--test` refuses a file that would leave such a label untrained.
 7. A crash, a bad file or a second run at the same time never leaves half a version.
 8. Every record and link in a file that's accepted is in the ledger, and a ledger that has been
    damaged since it was sealed is never added to or used for a comparison.

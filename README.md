@@ -71,6 +71,22 @@ record is *doubtful* if it shares a link value with a test record that's still a
 held back if it's also linked to a training record, directly or through records that aren't doubtful.
 The rows that are printed keep their order, their columns and each cell's text.
 
+## Pictures taken for testing
+`unseen add checked.csv --test` puts the file's new records on the test list. It isn't remembered, and
+has no say in where a known record goes. From then on they're test records like any others: they count
+toward the share, and a later link can withdraw them.
+
+It never sends a picture to training. It refuses the whole file, and saves nothing, if:
+
+- **a new record is linked to training,** directly or through others. One picture of a training plant
+  does that to its whole visit. The message shows the shortest chain. Correct a mistyped link, or leave
+  out the chain's first record, and neither train nor test on it. If the chain shows that the rest
+  really are related to training, they can't be tested.
+- **a new group has a label that nothing is trained on.** Leave that label's records out, or first add
+  some from another visit without `--test`. A new group is one with no link to a known record.
+
+`screen` doesn't take `--test`, and doesn't look for either of these. Use `add --test --dry-run`.
+
 ## Input
 A UTF-8 CSV file with the columns `id`, `label` and every link column. Other columns are ignored.
 Records are linked if they have the same value in the same link column, so a value has to be unique
@@ -95,6 +111,7 @@ time, apart from case.
 |-|-|
 | `--relabel` | correct the labels of known records, from this version on |
 | `--trained` | take in what your earlier models were trained on, before there are test records |
+| `--test` | put this file's new records on the test list, even well over the test share. It can't go with `--trained` |
 | `--link COLUMN` | link by another column from now on. The file needs a row for every known record, even a withdrawn one, though its cell may be empty |
 
 ## Output
@@ -111,9 +128,9 @@ to refuse, and `list` still prints. This check can't notice:
 - an old or wrong ledger, once the lists that would show it have been deleted or replaced too;
 - a change to an older copy of a list, or to any leaks.csv.
 
-An arrival that's linked to training joins it, and one that's linked only to test records joins them.
-The other groups are placed so that labels are on both sides, rarest first, and then to approach
-the test share. A withdrawn record is neither tested nor trained on.
+Without `--test` or `--trained`, an arrival that's linked to training joins it, and one that's linked
+only to test records joins them. The other groups are placed so that labels are on both sides, rarest
+first, and then to approach the test share. A withdrawn record is neither tested nor trained on.
 
 `compare` lists the records that are on both test lists, except those since found to be linked to
 what either release was trained on. Its answer can shrink as links are found, and `--as-of VERSION`
@@ -138,6 +155,8 @@ The proofs are about commands that finish, and rely on the claims of Stet's own 
 | `add` makes no version until it has found or written the files of the one before. | That those are all four files, and that the leaks it then reports are the right ones, is only tested. |
 | `screen` holds back exactly the records that its rule says, and never a known one. The kept records' links join no test record to an existing training record, unless the known records' links alone do. Any one held-back record's links would join another. | That `add` accepts the kept rows, and then withdraws just those test records, is only tested. So are the chains, the printed report, and that it refuses what a dry run does. |
 | Each record in a screened file has all its rows printed either with `--held` or without it, in the file's order and cell for cell. `screen` writes no file. | The quoting and line ends, and that blank rows are dropped, are only tested. It does take the folder's lock, which that proof leaves out. |
+| In a version that `add --test` saves, every new record is on the test list, and each label in a new group is trained on. Its check refuses just the files for which that would be false. | The refusals' counts, chains and names are only tested. So is that a dry run gives the same counts and refusals. |
+| A file that's accepted both with and without `--test` leaves each known record on the same list either way. | That their labels are corrected alike is only tested. So is counting those new records toward the share of later files. |
 | `compare` picks exactly the records that are on both test lists and have no known link to either training list, once each. | The counts in its summary, and when it refuses to run, are only tested. |
 | Placing new groups leaves each of their labels trained on. It's tested too, unless each new group with that label has all that some label is trained on. | Forming those groups, counting the records that are already placed, and giving each record its group's side are only tested. |
 
