@@ -140,25 +140,34 @@ The exit code is 1 if a command is refused or fails, and 2 for a wrong command l
 records, a command takes a few seconds and about 1.5 GB, or 2 GB if a file has them all.
 
 ## What's proved, and what's tested
-The proofs are about commands that finish, and rely on the claims of Stet's own libraries.
+The proofs are about one ledger and commands that finish, and rely on the claims of Stet's own
+libraries. These limits apply to all of them:
+
+- **Two records count as linked only if the ledger links them.** It knows nothing of a picture that
+  was held back or left out, or of one picture that has two ids. Which spellings count as the same
+  link value or number is only tested.
+- **The files and reports are only tested:** that the ledger is read from ledger.json and saved there,
+  that a list's CSV has the right ids and labels and goes in the right file, and the counts, chains and
+  messages that are printed. So is reading the command line.
+- **That a good file or ledger is accepted is only tested.** So is any refusal that isn't listed here.
 
 | Proved | Where the proof stops |
 |-|-|
-| Every record and link in a file that `add` accepts is in the ledger that it saves, or was there already. None is made up. | Which spellings count as the same link value is only tested. So are corrected labels, and which files are refused. |
-| An id that's on one version's training list is on no version's test list. | It's about one ledger, and ids that are spelled exactly alike. |
-| A file that `add` accepts never gives a column a second spelling of a whole number, or of an id with accents. | What counts as a spelling is only tested. So is accepting the files that have none. |
-| `add`, `screen`, `status` and `compare` refuse a ledger that has a later version's folder beside it, or that differs by a byte from the newest copy of a list. | Finding those folders and files by their names is only tested. So is accepting a ledger that agrees with them. |
-| No record on a test list is linked to one on its training list, by a chain of any length. Two rows with the same link value are never on both, whichever files they came in. | A column links only the rows that were added since it was named. |
-| `add` only starts to link by a column if its file has a row for every known record. | The count and the record that a refusal names are only tested. An earlier release may have started a column without those rows: describe them again. |
-| A test record is withdrawn exactly if it's linked to a training record, and a leak is found for each new withdrawal. | The chains, and that `add` prints and writes those leaks, are only tested. |
-| `add` keeps every version that it read, and the one that it makes can be rebuilt. A later ledger gives every version that an earlier one did, byte for byte, and `list` prints the one that's asked for. The text that's saved reads back as the same ledger. | That the CSV shows a list's ids and labels, and goes in the right file, is only tested. So is reading a ledger from before there were seals. |
-| `add` makes no version until it has found or written the files of the one before. | That those are all four files, and that the leaks it then reports are the right ones, is only tested. |
-| `screen` holds back exactly the records that its rule says, and never a known one. The kept records' links join no test record to an existing training record, unless the known records' links alone do. Any one held-back record's links would join another. | That `add` accepts the kept rows, and then withdraws just those test records, is only tested. So are the chains, the printed report, and that it refuses what a dry run does. |
-| Each record in a screened file has all its rows printed either with `--held` or without it, in the file's order and cell for cell. `screen` writes no file. | The quoting and line ends, and that blank rows are dropped, are only tested. It does take the folder's lock, which that proof leaves out. |
-| In a version that `add --test` saves, every new record is on the test list, and each label in a new group is trained on. Its check refuses just the files for which that would be false. | The refusals' counts, chains and names are only tested. So is that a dry run gives the same counts and refusals. |
-| A file that's accepted both with and without `--test` leaves each known record on the same list either way. | That their labels are corrected alike is only tested. So is counting those new records toward the share of later files. |
-| `compare` picks exactly the records that are on both test lists and have no known link to either training list, once each. | The counts in its summary, and when it refuses to run, are only tested. |
-| Placing new groups leaves each of their labels trained on. It's tested too, unless each new group with that label has all that some label is trained on. | Forming those groups, counting the records that are already placed, and giving each record its group's side are only tested. |
+| An id that's on one version's training list is on no version's test list. | |
+| No record on a test list is linked to one on that version's training list, by a chain of any length. Two rows with the same link value are never one on each, whichever files they came in. | A column links only the rows that were added since it was named. |
+| A test record is withdrawn exactly if it's linked to a training record, and a leak is found for each new withdrawal. | That you're then told of those leaks is only tested. |
+| `add` keeps every earlier version, and `list` prints the one that's asked for, byte for byte the same however many follow it. A saved ledger reads back unchanged, and its new version can be rebuilt. | Reading a ledger from before there were seals is only tested. |
+| When `add` accepts a file, all its records and links are in the ledger. None is made up. | Correcting labels is only tested. |
+| `add` never gives a column a second spelling of a whole number, or of an id with accents. | |
+| `add` only starts to link by a column if its file has a row for every known record. | An earlier release may have started a column without those rows: describe them again. |
+| `add` makes no version until it has found or written the files of the one before. | That those are all four files is only tested. |
+| When `add` chooses sides for new groups, each of their labels is trained on. It's tested too, unless moving any one of its new groups to test would leave some label with nothing to train on. | Only the choice is proved. Forming the groups, counting the records that are already placed, and giving each record its group's side are only tested. |
+| After `add --test`, every new record is on the test list, and each label in a new group is trained on. The check behind its two refusals stops only a file for which that would be false. | That a dry run gives the same counts and refusals is only tested. So is counting those records toward the share of later files. |
+| If a file is accepted both with and without `--test`, each known record is on the same list either way. | |
+| `screen` holds back exactly the records that "Each month" describes, and never a known one. The kept records link no test record to training, beyond those that the known records' links do. Keeping any one held-back record would link another. | That `add` accepts the kept rows, and then withdraws just those test records, is only tested. |
+| `screen` prints all of a record's rows either with `--held` or without it, and never both ways. They're in the file's order, cell for cell. It writes no file, though it takes the folder's lock. | The quoting and line ends, and that blank rows are dropped, are only tested. |
+| `compare` picks exactly the records that are on both test lists and aren't linked to either training list, once each. | With `--as-of`, links that were found after that version don't count. |
+| `add`, `screen`, `status` and `compare` refuse a ledger that has a later version's folder beside it, or that differs by a byte from the newest copy of a list. | Finding those folders and files by their names is only tested. "Output" says what this check can't notice. |
 
 Checked at run time:
 - A version's lists are compared with their saved checksum whenever they're rebuilt, and a ledger
