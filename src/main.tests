@@ -962,3 +962,59 @@ test "--test is in the help, and is a wrong command line with --trained" with sc
     expect outcome.stderr.contains("--test and --trained")
   })
 }
+
+// Expects these rows to be refused, and nothing to be saved.
+fn expect_rows_refused(rows: Str, options: Str, message: Str) {
+  write_file("new", header + rows)
+  before = files_of(2)
+  expect run_command("add new{options}") == refusal(message)
+  expect files_of(2) == before
+}
+
+const same_way = "write it the same way each time"
+
+test "a Turkish visit in capitals isn't taken for another" with scenarios {
+  with_tool(() => {
+    write_file("first", header + "a,oak,p1,Ayd\u{131}n-1\n")
+    _ = output_of("init --link plant --link visit")
+    _ = output_of("add first")
+    expect_rows_refused(
+      "x,oak,p2,AYDIN-1\n",
+      "",
+      "line 2: the visit 'aydin-1' is another spelling of 'ayd\u{131}n-1'; {same_way}",
+    )
+  })
+}
+
+test "an invisible character doesn't make another plant or picture" with scenarios {
+  (row, options, reason) = each(
+    ("z1,oak,p1\u{200b},v2\n", "", "the plant 'p1<U+200B>' is another spelling of 'p1'"),
+    ("\u{feff}a1,oak,,\n", " --test", "the id '<U+FEFF>a1' is another spelling of 'a1'"),
+  )
+  with_readme_january(() => expect_rows_refused(row, options, "line 2: {reason}; {same_way}"))
+}
+
+// An earlier release took these for two visits: a is trained on, and x is tested.
+const ledger_with_two_spellings = `{"stet_version":2,"test_percent":20,`
+  + `"link_columns":["plant","visit"],"changes":[`
+  + `{"arrivals":[{"id":"a","label":"oak","side":"train"}],"tags":[`
+  + `{"record":0,"column":"plant","value":"p1"},{"record":0,"column":"visit","value":"aydın-1"}`
+  + `],"corrections":[]},{"arrivals":[{"id":"x","label":"oak","side":"test"}],"tags":[`
+  + `{"record":1,"column":"plant","value":"p2"},{"record":1,"column":"visit","value":"aydin-1"}`
+  + `],"corrections":[]}],"checksums":[`
+  + `"030c36b61448abfe6ff89290b3bcf3b7260cb18689420d80cc558d95a7c49759",`
+  + `"2bf8c3ccdbfb5402e577d9c3947d2f76fb6623d26bc0675bb528c2ef204a8ed1"],"seal":"202ca15def70ffea"}`
+
+test "two spellings in an earlier release's ledger are accepted, and link as before"
+    with scenarios {
+  with_tool(() => {
+    write_file("split/ledger.json", ledger_with_two_spellings)
+    write_file("new", header + "y1,oak,#12,AYDIN-1\ny2,oak,#13,Ayd\u{131}n-1\ny3,oak,#13,Err:5b\n")
+    expect output_of("add new").ends_with(
+      "Version 3: 3 train, 2 test (40.0%), 0 withdrawn\nNew records: 2 to train, 1 to test\n"
+        + "Labels: 1, with 0 missing from test and 0 from train\nNo new leaks\n"
+    )
+    expect output_of("list 2 test") == "id,label\nx,oak\n"
+    expect output_of("list 3 test") == "id,label\nx,oak\ny1,oak\n"
+  })
+}
