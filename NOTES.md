@@ -20,7 +20,7 @@
    damaged since it was sealed is never added to or used for a comparison.
 9. No version is made, and no releases are compared, from a ledger that disagrees with the newest
    lists beside it.
-10. An accepted file never adds a second spelling of a whole number to a column.
+10. An accepted file never adds a second spelling of an id or a link value to its column.
 11. No column starts to link records until every known record has been described with it.
 12. With the same split and options, `add` accepts the rows that `screen` keeps, and withdraws only
     the test records that the known records' rows alone would.
@@ -52,6 +52,10 @@
 - Ids differ only in how an accent was typed if Unicode's NFC makes them the same. That also covers a
   few characters without accents, such as a Korean syllable that's typed whole or in parts.
 - `.0` is a spelling of 0. `12.` isn't a whole number, as it has no zero after its point.
+- Spaces that only invisible characters keep from the end of an id or a link value are part of its
+  spelling. An id may be just invisible characters, and all such ids are spellings of one.
+- In a link value, an i may have other accents and still be respelled: `í` and `İ` with an acute are
+  spellings of one letter. In an id, i, I, ı and İ are four letters.
 - Of several respelled values, the first in the file is named, with the column's earliest spelling.
 - Two spellings that a ledger already has stay different values, and aren't linked.
 - An empty line is skipped, and so is a row that has a blank cell for each column. Any other bad row

@@ -93,12 +93,18 @@ Records are linked if they have the same value in the same link column, so a val
 across the whole dataset: number visits once, and not afresh each month. Write it the same way each
 time, apart from case.
 
-- A file is refused if it gives `id` or a link column a new spelling of a whole number that the column
-  has, in the ledger or in the file, such as `012` or `12.0` for `12`. So is a new id that differs from
-  another only in how an accent was typed. A spelling that the ledger has in that column is accepted.
-- A whole number is any number of the digits 0 to 9, perhaps followed by a point and one or more
-  zeros. **No other respelling is noticed:** `1.1` and `1.10` are different values, and so are `p1` and
-  `p01`, or `12` and `1.2e1`.
+- A file is refused if it gives `id` or a link column a new spelling of a value that the column has, in
+  the ledger or in the file. A spelling that the ledger has in that column is accepted, and links only
+  to itself. These make another spelling, alone or together:
+  - a whole number's extra zeros, as in `012` or `12.0` for `12`. A whole number is any number of the
+    digits 0 to 9, perhaps followed by a point and one or more zeros;
+  - invisible characters, which are Unicode's default ignorable ones, such as a zero-width space or a
+    byte-order mark. The message shows each by its code, as in `p1<U+200B>`;
+  - in a link value, the choice of i, I, ı or İ, as in `AYDIN-1` for `Aydın-1`. But i and I differ only
+    in case, so those two are linked;
+  - in an id, how an accent was typed.
+- **No other respelling is noticed:** `1.1` and `1.10` are different values, and so are `p1` and `p01`,
+  `12` and `1.2e1`, a Latin `a` and a Cyrillic `а`, or a space and a no-break space inside a name.
 - Leave a link cell empty if it's unknown. `NA`, `n/a`, `NaN`, `null`, `none`, `unknown`, `-` and `?`
   are refused, since they would link unrelated records for good. So are `<NA>`, `\N`, `undefined`,
   and a spreadsheet's errors, such as `#N/A` and `#REF!`.
@@ -145,7 +151,7 @@ libraries. These limits apply to all of them:
 
 - **Two records count as linked only if the ledger links them.** It knows nothing of a picture that
   was held back or left out, or of one picture that has two ids. Which spellings count as the same
-  link value or number is only tested.
+  id or link value is only tested.
 - **The files and reports are only tested:** that the ledger is read from ledger.json and saved there,
   that a list's CSV has the right ids and labels and goes in the right file, and the counts, chains and
   messages that are printed. So is reading the command line.
@@ -158,7 +164,7 @@ libraries. These limits apply to all of them:
 | A test record is withdrawn exactly if it's linked to a training record, and a leak is found for each new withdrawal. | That you're then told of those leaks is only tested. |
 | `add` keeps every earlier version, and `list` prints the one that's asked for, byte for byte the same however many follow it. A saved ledger reads back unchanged, and its new version can be rebuilt. | Reading a ledger from before there were seals is only tested. |
 | When `add` accepts a file, all its records and links are in the ledger. None is made up. | Correcting labels is only tested. |
-| `add` never gives a column a second spelling of a whole number, or of an id with accents. | |
+| `add` never gives a column a second spelling of an id or a link value. | |
 | `add` only starts to link by a column if its file has a row for every known record. | An earlier release may have started a column without those rows: describe them again. |
 | `add` makes no version until it has found or written the files of the one before. | That those are all four files is only tested. |
 | When `add` chooses sides for new groups, each of their labels is trained on. It's tested too, unless moving any one of its new groups to test would leave some label with nothing to train on. | Only the choice is proved. Forming the groups, counting the records that are already placed, and giving each record its group's side are only tested. |

@@ -1,35 +1,65 @@
-// Exports rewrite 12 as 12.0 or 012, and an accent as one character or two. A value that's
-// respelled would be taken for another, and would lose its links.
+// Exports rewrite 12 as 12.0 or 012, and an accent as one character or two. Capitals turn a Turkish
+// ı into an I, and pasting brings invisible characters. A value that's respelled would be taken for
+// another, and would lose its links.
 import unicode
 import ./dataset { Dataset, Record }
 import ./descriptions { Description }
+import ./invisibles
 import ./links { Tag }
 
 pub data Respelling { line: Size, column: Text, value: Text, other: Text }
 
 pub fn Respelling.message(self) -> Text {
   // These two look the same on a screen.
-  how = if @value.is_ascii() { "" } else { ", with an accent typed differently" }
-  "line {@line}: the {@column} '{@value}' is another spelling of '{@other}'{how}; "
-    + "write it the same way each time"
+  is_accent = unicode.nfc(@value) == unicode.nfc(@other)
+  how = if is_accent { ", with an accent typed differently" } else { "" }
+  "line {@line}: the {@column} '{invisibles.shown(@value)}' is another spelling of "
+    + "'{invisibles.shown(@other)}'{how}; write it the same way each time"
 }
 
-// Returns what all the spellings of a value have in common, or none if it has just one.
-fn meaning(column: Str, value: Str) -> Text? {
-  // Link values have been normalized, so only an id's accents can differ.
-  if column == "id" and not value.is_ascii() { return unicode.nfc(value) }
-  whole_number(value)
+const dotless_i = '\u{131}'
+const dot_above = '\u{307}'
+
+// Returns a value's plainest spelling, which all its spellings have in common.
+fn meaning(column: Str, value: Str) -> Text {
+  if value.is_ascii() { return whole_number(value) else value }
+
+  // Link values have been normalized, so few need any more work.
+  is_link = column != "id"
+  if is_link
+      and not value.chars.any(
+        char => char == dotless_i or char == dot_above or unicode.is_default_ignorable(char)
+      ) {
+    return value
+  }
+
+  visible = invisibles.removed(value)
+  plain = unicode.nfc(if is_link { with_plain_i(visible) } else { visible })
+  whole_number(plain) else plain
+}
+
+// A link value is in lower case, where İ is an i with a dot above it, among any other accents.
+fn with_plain_i(value: Str) -> Text {
+  var plain = "", is_on_i = false
+  for char in unicode.nfd(value).chars {
+    if unicode.category(char) != :nonspacing_mark { is_on_i = char == 'i' or char == dotless_i }
+    if is_on_i and char == dot_above { continue }
+    plain.push_char(if char == dotless_i { 'i' } else { char })
+  }
+
+  plain
 }
 
 // Returns its digits without leading zeros. They stay text, since there may be any number of them.
-fn whole_number(value: Str) -> Text? {
+fn whole_number(value: Str) -> Str? {
   (digits, fraction) = value.cut('.')
-  if not digits.bytes.all(byte => byte.is_digit()) { return none }
+  if value.is_empty() or not digits.bytes.all(byte => byte.is_digit()) { return none }
   if fraction is some(zeros) and (zeros.is_empty() or zeros.bytes.any(byte => byte != '0')) {
     return none
   }
 
-  digits.trim_start_chars("0")
+  significant = digits.trim_start_chars("0")
+  if significant.is_empty() { "0" } else { significant }
 }
 
 // Says that a record has this value, spelled this way, as its id or in a link column.
@@ -39,7 +69,7 @@ pub spec fn has_value(records: [Record], tags: [Tag], column: Str, value: Str) -
 }
 
 pub spec fn is_respelling(column: Str, value: Str, other: Str) -> Bool {
-  value != other and meaning(column, value) is some(meant) and meaning(column, other) == meant
+  value != other and meaning(column, value) == meaning(column, other)
 }
 
 // Says that one of the rows has this value, as its id or in a link column.
@@ -54,8 +84,8 @@ pub spec fn gives_value(rows: [Description], column: Str, value: Str) -> Bool {
 type Seen = Map<(Text, Text), List<Text>>
 
 spec fn has_seen(seen: Seen, column: Str, value: Str) -> Bool {
-  meaning(column, value) is some(meant)
-    and seen.get((column, meant)) is some(all)
+  meaning(column, value) returns _
+    and seen.get((column, meaning(column, value))) is some(all)
     and all.has(value)
 }
 
@@ -74,8 +104,7 @@ spec fn only_known_clash(seen: Seen, known: Dataset) -> Bool {
 fn see(edit seen: Seen, column: Str, value: Str) -> Text? {
   claim every place: Text, each: Text {
     has_seen(seen, place, each)
-      == (has_seen(old seen, place, each)
-        or (place == column and each == value and meaning(column, value) is not none))
+      == (has_seen(old seen, place, each) or (place == column and each == value))
   }
 
   claim if result is none and not has_seen(old seen, column, value) {
@@ -84,7 +113,7 @@ fn see(edit seen: Seen, column: Str, value: Str) -> Text? {
     }
   }
 
-  edit all = seen.get_or_insert((column, try meaning(column, value)), [])
+  edit all = seen.get_or_insert((column, meaning(column, value)), [])
   if all.has(value) { return none }
   all.push(value)
   if all.size > 1 { all[0] } else { none }
@@ -92,17 +121,13 @@ fn see(edit seen: Seen, column: Str, value: Str) -> Text? {
 
 fn see_known(known: Dataset) -> Seen {
   claim every column: Text, value: Text {
-    has_seen(result, column, value)
-      == (meaning(column, value) is not none
-        and has_value(known.records, known.tags, column, value))
+    has_seen(result, column, value) == has_value(known.records, known.tags, column, value)
   }
 
   var seen: Seen = Map()
   for at, record in known.records {
     invariant every column: Text, value: Text {
-      has_seen(seen, column, value)
-        == (meaning(column, value) is not none
-          and has_value(known.records[..at], [], column, value))
+      has_seen(seen, column, value) == has_value(known.records[..at], [], column, value)
     }
 
     _ = see(edit seen, "id", record.id)
@@ -110,15 +135,23 @@ fn see_known(known: Dataset) -> Seen {
 
   for at, tag in known.tags {
     invariant every column: Text, value: Text {
-      has_seen(seen, column, value)
-        == (meaning(column, value) is not none
-          and has_value(known.records, known.tags[..at], column, value))
+      has_seen(seen, column, value) == has_value(known.records, known.tags[..at], column, value)
     }
 
     _ = see(edit seen, tag.column, tag.value)
   }
 
   seen
+}
+
+fn is_plain(column: Str, value: Str) -> Bool { meaning(column, value) == value }
+
+fn are_all_plain(known: Dataset, rows: [Description]) -> Bool {
+  known.records.all(record => is_plain("id", record.id))
+    and known.tags.all(tag => is_plain(tag.column, tag.value))
+    and rows.all(
+      row => is_plain("id", row.id) and row.links.all(((column, value)) => is_plain(column, value))
+    )
 }
 
 // Finds the first value that's a new spelling of one in the dataset, or in an earlier row. The
@@ -135,13 +168,15 @@ pub fn find_respelling(known: Dataset, rows: [Description]) -> Respelling? {
     }
   }
 
+  // This is the usual case, and it saves looking up millions of values.
+  if are_all_plain(known, rows) { return none }
+
   var seen = see_known(known)
   for at, row in rows {
     invariant only_known_clash(seen, known)
     invariant every column: Text, value: Text {
-      if meaning(column, value) is not none
-          and (has_value(known.records, known.tags, column, value)
-            or gives_value(rows[..at], column, value)) {
+      if has_value(known.records, known.tags, column, value)
+          or gives_value(rows[..at], column, value) {
         has_seen(seen, column, value)
       }
     }
@@ -157,9 +192,7 @@ pub fn find_respelling(known: Dataset, rows: [Description]) -> Respelling? {
         if has_seen(before, place, each) { has_seen(seen, place, each) }
       }
 
-      invariant every link in row.links[..done] {
-        meaning(link.0, link.1) is none or has_seen(seen, link.0, link.1)
-      }
+      invariant every link in row.links[..done] { has_seen(seen, link.0, link.1) }
 
       if see(edit seen, column, value) is some(other) {
         return Respelling { line: row.line, column, value, other }
