@@ -330,6 +330,23 @@ test "a spreadsheet's failed lookups don't cost the test set" with scenarios {
   })
 }
 
+test "another language's spreadsheet error, or an invisible cell, costs no test record"
+    with scenarios {
+  (cell, shown) = each(
+    ("#NV", "#NV"),
+    ("#N/D", "#N/D"),
+    ("#N/B", "#N/B"),
+    ("Err:502", "Err:502"),
+    ("\u{200b}", "<U+200B>"),
+  )
+  with_readme_january(() => {
+    reason = "'{shown}' would link every record whose visit is unknown; leave the cell empty"
+    expect_rows_refused("x1,oak,p1,{cell}\nx2,oak,p3,{cell}\n", "", "line 2: {reason}")
+    write_file("new", header + "f1,oak,p6,v5\nx1,oak,p1,{cell}\n")
+    expect run_command("screen new") == refusal("line 3: {reason}")
+  })
+}
+
 // Adds the first rows to a new split, and expects the second to be refused and to change nothing.
 fn expect_refused_after(first: Str, second: Str, options: Str, message: Str) {
   with_tool(() => {
