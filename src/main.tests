@@ -3,6 +3,8 @@ import server/scenarios {
   CommandResult, check_all_or_nothing, check_concurrent, main_host, read_file, read_file_bytes,
   remove_file, run_command, start_command, write_file,
 }
+import ./dataset
+import ./links
 
 const header = "id,label,plant,visit\n"
 
@@ -344,6 +346,26 @@ test "another language's spreadsheet error, or an invisible cell, costs no test 
     expect_rows_refused("x1,oak,p1,{cell}\nx2,oak,p3,{cell}\n", "", "line 2: {reason}")
     write_file("new", header + "f1,oak,p6,v5\nx1,oak,p1,{cell}\n")
     expect run_command("screen new") == refusal("line 3: {reason}")
+  })
+}
+
+test "a spreadsheet's error is refused even if an earlier release took it in" with scenarios {
+  cell = each("#nv", "err:502", "\u{200b}")
+  var old_ledger = ledger.Ledger.new(20, ["plant", "visit"])
+  _ = old_ledger.append(dataset.Change {
+    arrivals: [dataset.Record { id: "a", label: "oak", side: :train }],
+    tags: [links.Tag { record: 0, column: "visit", value: cell }],
+  })
+
+  with_tool(() => {
+    write_file("split/ledger.json", old_ledger.encode())
+    write_file("new", header + "a,oak,p1,{cell}\n")
+    outcome = run_command("add new")
+    expect outcome.exit_code == 1 and outcome.stderr.contains("' would link every record")
+
+    // It's no spelling of a real visit.
+    write_file("new", header + "a,oak,p1,0\n")
+    expect output_of("add new").contains("Version 2: ")
   })
 }
 
