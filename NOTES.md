@@ -1,10 +1,9 @@
 # Notes
 
 ## Open questions about the spec
-- Is it right that `add --test` refuses a file whose new records can't all be tested? That's a file
-  with a new record that's linked to training (rule 2), or with a label in a new group that nothing is
-  trained on (rule 6). It could send those groups to training instead, but then one picture would cost
-  its whole visit for good. After a refusal, that picture can be left out.
+- Should a placeholder that also has an invisible character be refused, such as `NA` with a zero-width
+  space after it, or `#NV` with one before it? It isn't among the values that the owner listed, so it's
+  taken for a name, and links the records that have it.
 
 ## Rules that must always hold
 1. A record that has ever been in training never enters a test set.
@@ -40,6 +39,8 @@
   pictures is tested for the sake of its one orchid, even if that leaves three to train on.
 - Links outrank both: a new label that arrives linked only to test records is tested, and isn't
   trained on until another group brings it.
+- `--test` refuses a file that it can't test in full, since sending those groups to training would let
+  one picture cost its whole visit for good.
 - `--test` goes by the links and labels as they'd be after its file, so with any that the file corrects
   or gives to known records. A link to a withdrawn record is a link to training.
 - `--test` makes its own refusals last: links, and then labels. Each counts what's in the way. The first
@@ -58,6 +59,7 @@
   spellings of one letter. In an id, i, I, ı and İ are four letters.
 - Of several respelled values, the first in the file is named, with the column's earliest spelling.
 - Two spellings that a ledger already has stay different values, and aren't linked.
+- `Err:` with no digit after it is a name.
 - An empty line is skipped, and so is a row that has a blank cell for each column. Any other bad row
   refuses the whole file.
 - A row is refused as a second header if it has `id`, `label` and a link column's name in any cells.

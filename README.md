@@ -105,9 +105,13 @@ time, apart from case.
   - in an id, how an accent was typed.
 - **No other respelling is noticed:** `1.1` and `1.10` are different values, and so are `p1` and `p01`,
   `12` and `1.2e1`, a Latin `a` and a Cyrillic `а`, or a space and a no-break space inside a name.
-- Leave a link cell empty if it's unknown. `NA`, `n/a`, `NaN`, `null`, `none`, `unknown`, `-` and `?`
-  are refused, since they would link unrelated records for good. So are `<NA>`, `\N`, `undefined`,
-  and a spreadsheet's errors, such as `#N/A` and `#REF!`.
+- Leave a link cell empty if it's unknown. These would link unrelated records for good, so they're
+  refused, in any case and with any spaces around them, even if the ledger has that value:
+  - `NA`, `n/a`, `<NA>`, `NaN`, `null`, `\N`, `none`, `undefined`, `unknown`, `-` and `?`;
+  - a value that begins with `#` and has no digit from 0 to 9, such as `#N/A` or `#NV`, or that begins
+    with `#` and ends with `!` or `?`, such as `#DIV/0!`. So `#12` is a name;
+  - `Err:` and then just digits, such as `Err:502`;
+  - invisible characters with nothing else but spaces.
 - To give a record several values, as for a picture of two plants, repeat its row.
 - A file may have just the new records, or all of them. A known record that's described again gains
   any new links. If a file has nothing new, no version is made.

@@ -3,6 +3,7 @@ part proofs/descriptions
 
 import csv
 import unicode
+import ./invisibles
 
 // One row. `links` has a column's name and its value for each link cell that isn't empty.
 pub data Description { line: Size, id: Text, label: Text, links: List<(Text, Text)> }
@@ -22,7 +23,9 @@ pub fn Problem.message(self) -> Text {
     :missing_column(name) => "there's no column called '{name}'"
     :second_header(line) => "line {line}: this is a second header; add each file by itself"
     :empty_cell(line, column) => "line {line}: the {column} is empty"
-    :placeholder(line, column, value) => "line {line}: '{value}' would link every record whose {column} is unknown; leave the cell empty"
+    :placeholder(line, column, value) =>
+      "line {line}: '{invisibles.shown(value)}' would link every record whose {column} is unknown; "
+        + "leave the cell empty"
   }
 }
 
@@ -31,7 +34,6 @@ pub fn Problem.message(self) -> Text {
 const placeholders: List<Text> = [
   "na",
   "n/a",
-  "#n/a",
   "<na>",
   "nan",
   "null",
@@ -44,9 +46,20 @@ const placeholders: List<Text> = [
 ]
 
 fn is_placeholder(value: Str) -> Bool {
-  // A formula that fails leaves a cell such as #REF! or #NAME?.
-  is_formula_error = value.starts_with("#") and (value.ends_with("!") or value.ends_with("?"))
-  is_formula_error or placeholders.has(value)
+  is_formula_error(value) or invisibles.is_disguised_blank(value) or placeholders.has(value)
+}
+
+// A formula that fails leaves a cell such as #NV or #DIV/0!, by the spreadsheet's language, or one
+// such as Err:502 in LibreOffice.
+fn is_formula_error(value: Str) -> Bool {
+  if value.strip_prefix("err:") is some(code) {
+    return not code.is_empty() and code.bytes.all(byte => byte.is_digit())
+  }
+
+  value.starts_with("#")
+    and (value.ends_with("!")
+      or value.ends_with("?")
+      or not value.bytes.any(byte => byte.is_digit()))
 }
 
 // The form in which column names and link values are compared. A link that's missed is a leak, so

@@ -12,6 +12,12 @@ pub fn removed(text: Str) -> Text {
   unicode.trim(visible)
 }
 
+// Says that the text has some, and nothing else but spaces.
+pub fn is_disguised_blank(text: Str) -> Bool {
+  text.chars.all(char => char.is_space() or unicode.is_default_ignorable(char))
+    and not unicode.trim(text).is_empty()
+}
+
 // Returns the text with each one's code in its place, as in p1<U+200B>.
 pub fn shown(text: Str) -> Text {
   text.chars
