@@ -1,7 +1,7 @@
 // These tests run the real main on a simulated machine.
 import server/scenarios {
   CommandResult, check_all_or_nothing, check_concurrent, main_host, read_file, read_file_bytes,
-  remove_file, run_command, start_command, write_file,
+  remove_file, run_command, set_disk_fault, start_command, wait, write_file,
 }
 import ./dataset
 import ./links
@@ -1055,5 +1055,45 @@ test "two spellings in an earlier release's ledger are accepted, and link as bef
     )
     expect output_of("list 2 test") == "id,label\nx,oak\n"
     expect output_of("list 3 test") == "id,label\nx,oak\ny1,oak\n"
+  })
+}
+
+// The name and text of each file that a split has, as far as version 4.
+fn copy_of(folder: Str) -> List<(Text, Text)> {
+  var names: List<Text> = ["ledger.json"]
+  for version in 1..=4 { names.extend(version_files.map(name => "v{version}/{name}")) }
+  names.filter_map(name => (name, try read_file("{folder}/{name}")))
+}
+
+fn paste(folder: Str, files: [(Text, Text)]) {
+  for (name, text) in files { write_file("{folder}/{name}", text) }
+}
+
+// Starts a split in this folder, adds these files to it, and returns a copy of it.
+fn split_of(folder: Str, months: [Str]) -> List<(Text, Text)> {
+  _ = output_of("-d {folder} init --link plant --link visit")
+  for month in months { _ = output_of("-d {folder} add {month}") }
+  copy_of(folder)
+}
+
+const split_changed = "the split changed while `add` ran, so no version was made: run it again"
+
+test "a version that's copied in while add runs is left alone" with scenarios {
+  with_readme_january(() => {
+    copied = split_of("other", ["jan", "feb"])
+    write_file("oaks", header + "r0,oak,q0,w0\n")
+
+    // This holds it up once it has read the ledger.
+    set_disk_fault(:stalled("split/v1/train.csv"))
+    process = start_command("add oaks")
+    wait(1s)
+    paste("split", copied.filter(file => not file.0.starts_with("v1/")))
+    set_disk_fault(:ok)
+
+    expect process.wait_for_exit(1m) == 1
+    expect (process.stdout(), process.stderr()) == ("", "unseen: {split_changed}\n")
+    expect copy_of("split") == copied
+    expect output_of("add oaks").starts_with("Version 3: ")
+    expect output_of("list 3 withdrawn") == "id,label\nb1,oak\n"
   })
 }
