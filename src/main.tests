@@ -1,4 +1,5 @@
 // These tests run the real main on a simulated machine.
+import sim
 import server/scenarios {
   CommandResult, check_all_or_nothing, check_concurrent, main_host, read_file, read_file_bytes,
   remove_file, run_command, set_disk_fault, start_command, wait, write_file,
@@ -1095,5 +1096,68 @@ test "a version that's copied in while add runs is left alone" with scenarios {
     expect copy_of("split") == copied
     expect output_of("add oaks").starts_with("Version 3: ")
     expect output_of("list 3 withdrawn") == "id,label\nb1,oak\n"
+  })
+}
+
+// What may be copied over a split of January and February.
+type Copied = ahead | just_its_ledger | just_its_folder | another_february | the_same
+
+fn Copied.files(self) -> List<(Text, Text)> {
+  match self {
+    :ahead => split_of("other", ["jan", "feb", "march"])
+    :just_its_ledger => Copied.ahead.files().filter(file => file.0 == "ledger.json")
+    :just_its_folder => Copied.ahead.files().filter(file => file.0.starts_with("v3/"))
+    :another_february => split_of("other", ["jan", "march"])
+    :the_same => split_of("other", ["jan", "feb"])
+  }
+}
+
+fn changes_tried() -> Int {
+  var count = 0
+  main_host().edit_disk(disk => count = disk.changes_tried)
+  count
+}
+
+// The first thing that `add` does to the disk is a sync, once it has planned the version.
+test "whatever is copied in before add touches the disk, it's built on or left alone"
+    with scenarios {
+  set_time_limit(120s)
+  (kind, is_finished) = (each(Copied.all), each(true, false))
+  with_tool(() => {
+    write_file("march", header + "h1,orchid,p5,v4\n")
+    write_file("april", header + "i1,oak,p9,v9\n")
+    ours =
+      split_of("ours", ["jan", "feb"]).filter(file => is_finished or not file.0.starts_with("v2/"))
+    copied = kind.files()
+    paste("first", ours + copied)
+    untouched = copy_of("first")
+    as_if_first = (run_command("-d first add april"), copy_of("first"))
+
+    var operation = 1
+    loop {
+      folder = "s{operation}"
+      paste(folder, ours)
+      start = changes_tried()
+      (outcome, is_in_time) = sim.pause_at_file_operation(
+        operation,
+        1m,
+        () => run_command("-d {folder} add april"),
+        _ => {
+          is_early = changes_tried() == start
+          paste(folder, copied)
+          is_early
+        },
+      )
+
+      if is_in_time != true { break }
+      if (outcome, copy_of(folder)) != as_if_first {
+        expect kind != :the_same and copy_of(folder) == untouched
+        expect outcome == refusal(split_changed)
+      }
+
+      operation += 1
+    }
+
+    expect operation > 20
   })
 }
