@@ -29,6 +29,7 @@
 15. `--test` has no say in where a known record goes.
 16. A dry run with `--test` gives the counts that the real run would.
 17. `--test` is for one file. Every file without it is placed by the usual rules.
+18. `add` never replaces a version that it finds when it comes to save.
 
 ## Other rules
 - A withdrawn record isn't trained on. It stays on a list of its own.
@@ -85,6 +86,10 @@
 - If a file has nothing new, `add` tells of the latest version's leaks again, in case that report was lost.
 - If one of the latest version's files is missing, `add` writes them again and reports that version's
   leaks, even if it brings new records. An earlier version's files stay missing.
+- `add` also looks for a change to the split before it writes missing files. A run that writes nothing
+  doesn't look. A ledger that has been replaced by the same bytes hasn't changed, and a deleted one has.
+- If a list disagrees with a ledger that has changed since it was read, any command says that the split
+  changed, and doesn't advise deleting the list.
 - Lists are checked only in folders that are named as `add` names them, so not in v0, v01 or v1.old.
   If several differ, the first of train.csv, test.csv and withdrawn.csv is named. A list that's there
   but can't be read stops the command.

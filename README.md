@@ -138,6 +138,11 @@ to refuse, and `list` still prints. This check can't notice:
 - an old or wrong ledger, once the lists that would show it have been deleted or replaced too;
 - a change to an older copy of a list, or to any leaks.csv.
 
+Just before it saves, `add` looks at the split again. If the ledger has changed since it was read, or a
+later version's folder has appeared, as after a restore or a sync, it stops and leaves that copy alone.
+Run it again. **A copy that comes after that look can't be noticed,** and it may replace the new version
+or be replaced by it, so don't sync the split while `add` runs.
+
 Without `--test` or `--trained`, an arrival that's linked to training joins it, and one that's linked
 only to test records joins them. The other groups are placed so that labels are on both sides, rarest
 first, and then to approach the test share. A withdrawn record is neither tested nor trained on.
@@ -178,6 +183,7 @@ libraries. These limits apply to all of them:
 | `screen` prints all of a record's rows either with `--held` or without it, and never both ways. They're in the file's order, cell for cell. It writes no file, though it takes the folder's lock. | The quoting and line ends, and that blank rows are dropped, are only tested. |
 | `compare` picks exactly the records that are on both test lists and aren't linked to either training list, once each. | With `--as-of`, links that were found after that version don't count. |
 | `add`, `screen`, `status` and `compare` refuse a ledger that has a later version's folder beside it, or that differs by a byte from the newest copy of a list. | Finding those folders and files by their names is only tested. "Output" says what this check can't notice. |
+| Once it has planned a version, `add` writes nothing until it has read the ledger again, found the same hash, and seen no later version's folder. It does so just before it saves the ledger, even if it has written missing files. | The hash finds accidents, and won't stop a forger. A copy that comes after the look isn't covered. |
 
 Checked at run time:
 - A version's lists are compared with their saved checksum whenever they're rebuilt, and a ledger

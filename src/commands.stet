@@ -39,21 +39,21 @@ pub fn add(folder: Path, file: Path, options: AddOptions) -> Text {
   claim if options.dry_run { io.save never called and io.make_folders never called }
 
   // The ledger that's saved has every version of the one that was read, and one more.
-  claim before store.save(_, now) {
-    last store.load returned was
+  claim before store.save(_, now, _) {
+    last store.load returned (was, _)
       and continues(now, was)
       and now.changes.size == was.changes.size + 1
   }
 
   // The new version is the change that was planned for the file's rows, and it drops none of them.
-  claim before store.save(_, now) {
+  claim before store.save(_, now, _) {
     last io.read_text(path, _) returned text
       and path == file
       and has_file(now, text)
       and last descriptions.parse(parsed, columns) returned batch
       and parsed == text
       and columns == now.link_columns
-      and last store.load returned was
+      and last store.load returned (was, _)
       and last intake.plan(known, rows, policy) returned change
       and promises.is_made_of(known, was.changes)
       and rows == batch.rows
@@ -63,13 +63,13 @@ pub fn add(folder: Path, file: Path, options: AddOptions) -> Text {
       and now.changes.last() == change
   }
 
-  claim before store.save(_, now) {
+  claim before store.save(_, now, _) {
     every column in options.link { now.link_columns.has(normalized(column)) }
   }
 
   // With --test, every new record is on the test list, and no new group's label goes untrained.
-  claim before store.save(_, now) {
-    last store.load returned was
+  claim before store.save(_, now, _) {
+    last store.load returned (was, _)
       and if options.test {
         Divide.after(now.changes) returns divide
           and intake.tests_arrivals(divide, was.changes.flat_map(change => change.arrivals).size)
@@ -77,8 +77,8 @@ pub fn add(folder: Path, file: Path, options: AddOptions) -> Text {
   }
 
   // No column starts to link records until every known record has been described with it.
-  claim before store.save(_, now) {
-    last store.load returned was
+  claim before store.save(_, now, _) {
+    last store.load returned (was, _)
       and last descriptions.parse(_, columns) returned batch
       and columns == now.link_columns
       and (now.link_columns == was.link_columns
@@ -91,9 +91,19 @@ pub fn add(folder: Path, file: Path, options: AddOptions) -> Text {
   claim before store.load(_) { store.lock returned _ }
   claim if succeeds and not options.dry_run { store.sync returned _ }
 
+  // Neither the ledger nor a version's files are written until the split is found as it was read.
+  claim before store.save(place, _, given) {
+    last store.load returned (_, stamp) and place == folder and given == stamp
+  }
+
+  claim before store.write_files(_, _, _, _) {
+    last store.load returned (_, stamp)
+      and after intake.plan returned _ { store.is_as_stamped(folder, stamp) }
+  }
+
   // No version is made until the one before it has its files.
-  claim before store.save(_, _) {
-    last store.load returned was
+  claim before store.save(_, _, _) {
+    last store.load returned (was, _)
       and (was.changes.is_empty()
         or store.has_files(folder, was.changes.size) returned true
         or store.write_files(folder, was.changes.size) returned _)
@@ -106,16 +116,16 @@ pub fn add(folder: Path, file: Path, options: AddOptions) -> Text {
 
   // A new version's files are written only once it's saved, and have what `list` will rebuild.
   claim before store.write_files(_, version, divide, _) {
-    (last store.save(_, now) returned _ and identical(divide, now.divide_at(version)))
+    (last store.save(_, now, _) returned _ and identical(divide, now.divide_at(version)))
       or (store.save never called
-        and last store.load returned was
+        and last store.load returned (was, _)
         and identical(divide, was.divide_at(version)))
   }
 
   // A file is accepted without a save only if the ledger already has all of it.
   claim if succeeds and not options.dry_run {
     store.save returned _
-      or (last store.load returned was
+      or (last store.load returned (was, _)
         and last io.read_text(path, _) returned text
         and path == file
         and has_file(was, text)
@@ -124,10 +134,10 @@ pub fn add(folder: Path, file: Path, options: AddOptions) -> Text {
 
   text = io.read_text(file)
   _lock = store.lock(folder)
-  var ledger = store.load(folder)
+  var (ledger, stamp) = store.load(folder)
   Plan { batch, before, change, has_new_column } = plan_file(edit ledger, text, options)
   proof promises.rows_are_taken_in(ledger.changes, before.dataset, change, batch.rows)
-  repairs = if options.dry_run { "" } else { finish_latest(folder, ledger, before) }
+  repairs = if options.dry_run { "" } else { finish_latest(folder, ledger, stamp, before) }
   if change.is_empty() and not has_new_column {
     // The run that made the latest version may have stopped before it told of its leaks.
     untold = if repairs.is_empty() { latest_leaks(ledger, before) } else { [] }
@@ -137,7 +147,7 @@ pub fn add(folder: Path, file: Path, options: AddOptions) -> Text {
   after = ledger.append(change)
   found = leaks.find(before, after)
   if not options.dry_run {
-    store.save(folder, ledger)
+    store.save(folder, ledger, stamp)
     store.write_files(folder, ledger.latest(), after, found)
   }
 
@@ -174,12 +184,13 @@ fn plan_file(edit ledger: Ledger, text: Str, options: AddOptions) -> Plan {
 }
 
 // A run that stopped after it saved the ledger hasn't written its files, or reported its leaks.
-fn finish_latest(folder: Path, ledger: Ledger, latest: Divide) -> Text {
+fn finish_latest(folder: Path, ledger: Ledger, stamp: store.Stamp, latest: Divide) -> Text {
   version = ledger.latest()
   store.sync(folder, version)
   if version == 0 or store.has_files(folder, version) { return "" }
 
   found = latest_leaks(ledger, latest)
+  store.check_unchanged(folder, stamp)
   store.write_files(folder, version, latest, found)
   "Wrote the missing files of version {version}\n" + reports.new_leaks(found, leaks_shown)
 }
@@ -205,7 +216,7 @@ pub fn screen(folder: Path, file: Path, options: ScreenOptions) -> Text {
   claim before screening.screen(before, after) {
     last io.read_text(path, _) returned text
       and path == file
-      and last store.load returned was
+      and last store.load returned (was, _)
       and last descriptions.parse(parsed, columns) returned batch
       and parsed == text
       and was.link_columns.is_prefix_of(columns)
@@ -260,7 +271,7 @@ pub fn screen(folder: Path, file: Path, options: ScreenOptions) -> Text {
 // Waits for a running `add`, as a dry run does, and doesn't keep the next one waiting.
 fn load_between_adds(folder: Path) -> Ledger {
   _lock = store.lock(folder)
-  store.load(folder)
+  store.load(folder).0
 }
 
 pub fn list(folder: Path, version: Int, standing: Standing) -> Text {
@@ -274,7 +285,7 @@ pub fn list(folder: Path, version: Int, standing: Standing) -> Text {
 }
 
 pub fn status(folder: Path, wanted: Int?) -> Text {
-  ledger = store.load(folder)
+  (ledger, _) = store.load(folder)
   version = wanted else ledger.latest()
   settings = reports.settings(ledger.test_percent, ledger.link_columns)
   if version == 0 { return "No versions yet\n" + settings }
@@ -292,14 +303,14 @@ pub fn status(folder: Path, wanted: Int?) -> Text {
 pub fn compare(folder: Path, a: Int, b: Int, as_of: Int?) -> Text {
   // It prints what was picked, and by default counts every link that the ledger has.
   claim if succeeds {
-    last store.load returned ledger
+    last store.load returned (ledger, _)
       and last comparison.compare(compared, earlier, later, known) returned found
       and identical(compared, ledger)
       and (earlier, later, known) == (min(a, b), max(a, b), as_of else ledger.latest())
       and result == lists.render_records(found.known, found.fair)
   }
 
-  ledger = store.load(folder)
+  (ledger, _) = store.load(folder)
   later = max(a, b)
   known = as_of else max(later, ledger.latest())
   if known < later { fail AsOfTooEarly {} }

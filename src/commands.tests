@@ -243,7 +243,7 @@ fn add_to_copy(entries: [Entry], options: AddOptions) {
 }
 
 fn latest_ids(folder: Path, standing: Standing) -> Set<Text> {
-  ids(list(folder, store.load(folder).latest(), standing))
+  ids(list(folder, store.load(folder).0.latest(), standing))
 }
 
 // Returns the test records that a file withdraws from a copy of the split.
@@ -523,7 +523,7 @@ fn Release.add_entries(self, entries: [Entry]) -> Release {
   var after = @including(entries)
   for entry in entries { after.labels[entry.id] = entry.label }
   after.order = after.labels.keys()
-  latest = store.load("split").latest()
+  latest = store.load("split").0.latest()
   after.train = ids(file(latest, "train"))
   after.test = ids(file(latest, "test"))
   after.withdrawn = ids(file(latest, "withdrawn"))

@@ -77,6 +77,8 @@ fn main() -> u8 {
       store.Problem(:already_started) => "there's already a split in {folder.display()}"
       store.Problem(:ledger_is_behind(version)) =>
         "the ledger is older than the folder v{version} beside it: restore the newest ledger.json"
+      store.Problem(:changed) =>
+        "this command has stopped, as the split changed while it ran: run it again"
       store.Problem(:list_differs(version, standing)) =>
         "the ledger disagrees with v{version}/{standing.name}.csv beside it: restore the right "
           + "ledger.json or, if that list was edited or damaged, delete it"

@@ -1077,7 +1077,7 @@ fn split_of(folder: Str, months: [Str]) -> List<(Text, Text)> {
   copy_of(folder)
 }
 
-const split_changed = "the split changed while `add` ran, so no version was made: run it again"
+const split_changed = "this command has stopped, as the split changed while it ran: run it again"
 
 test "a version that's copied in while add runs is left alone" with scenarios {
   with_readme_january(() => {
@@ -1133,7 +1133,7 @@ test "whatever is copied in before add touches the disk, it's built on or left a
     untouched = copy_of("first")
     as_if_first = (run_command("-d first add april"), copy_of("first"))
 
-    var operation = 1
+    var operation = 1, was_refused = false
     loop {
       folder = "s{operation}"
       paste(folder, ours)
@@ -1153,11 +1153,12 @@ test "whatever is copied in before add touches the disk, it's built on or left a
       if (outcome, copy_of(folder)) != as_if_first {
         expect kind != :the_same and copy_of(folder) == untouched
         expect outcome == refusal(split_changed)
+        was_refused = true
       }
 
       operation += 1
     }
 
-    expect operation > 20
+    expect was_refused == (kind != :the_same)
   })
 }

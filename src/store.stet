@@ -1,6 +1,7 @@
 // A split's folder. ledger.json is its only memory, and saving it is what makes a version. The
 // folders v1, v2 and so on are copies for other programs to read.
 import io
+import xxh
 import ./divide { Divide, Standing }
 import ./leaks { Leak }
 import ./ledger { Ledger, is_saved_as }
@@ -10,8 +11,12 @@ pub type Problem =
   | no_split
   | already_started
   | ledger_is_behind(version: Int)
+  | changed
   | list_differs(version: Int, standing: Standing)
   | files_not_written(version: Int, cause: io.Error)
+
+// What a split was when it was loaded: the hash of ledger.json, and its latest version.
+pub data Stamp { hash: u64, latest: Size }
 
 fn ledger_path(folder: Path) -> Path { "{folder}/ledger.json" }
 
@@ -22,6 +27,11 @@ fn list_path(folder: Path, version: Int, standing: Standing) -> Path {
 }
 
 fn version_of(name: Str) -> Int? { name.strip_prefix("v")?.to_int() }
+
+// Returns a version after `latest` that has one of these names.
+fn find_later(names: [Text], latest: Size) -> Int? {
+  names.filter_map(name => version_of(name)).first_where(version => version > latest)
+}
 
 pub fn create(folder: Path, ledger: Ledger) {
   proved require ledger.is_sealed()
@@ -67,29 +77,59 @@ spec fn agrees_with_newest(folder: Path, ledger: Ledger, standing: Standing) -> 
 
 // Refuses a ledger that was put back from an older copy or from another split. It wouldn't know
 // what the versions beside it trained on, or the leaks that they found.
-pub fn load(folder: Path) -> Ledger {
+pub fn load(folder: Path) -> (Ledger, Stamp) {
   // The ledger has every version that has a folder beside it.
   claim if succeeds {
     last io.list_names(listed) returned names and listed == folder and every name in names {
-      if version_of(name) is some(version) { version <= result.changes.size }
+      if version_of(name) is some(version) { version <= result.0.changes.size }
     }
   }
 
   claim if succeeds {
-    every standing: Standing { agrees_with_newest(folder, result, standing) }
+    every standing: Standing { agrees_with_newest(folder, result.0, standing) }
+  }
+
+  claim if succeeds {
+    result.0.is_sealed()
+      and result.1.latest == result.0.changes.size
+      and any Ledger.decode(saved) returned ledger {
+        result.1.hash == xxh.xxh64(saved) and identical(result.0, ledger)
+      }
   }
 
   // The names are read first, or a version that another run has just made would look forgotten.
   beside = io.list_names(folder) catch io.Error { reason: :missing, .. } { fail Problem.no_split }
-  ledger = Ledger.decode(read_ledger(folder))
-  for name in beside {
-    if version_of(name) is some(version) and version > ledger.latest() {
-      fail Problem.ledger_is_behind(version)
-    }
+  saved = read_ledger(folder)
+  ledger = Ledger.decode(saved)
+  stamp = Stamp { hash: xxh.xxh64(saved), latest: ledger.latest() }
+  if find_later(beside, ledger.latest()) is some(version) { fail Problem.ledger_is_behind(version) }
+
+  check_newest_lists(folder, ledger) catch Problem.list_differs(version, standing) {
+    check_unchanged(folder, stamp)  // The list may have just come, with a ledger of its own.
+    fail Problem.list_differs(version, standing)
   }
 
-  check_newest_lists(folder, ledger)
-  ledger
+  (ledger, stamp)
+}
+
+// Says that the ledger has been read and has the stamp's hash, and that no later folder was seen.
+pub spec fn is_as_stamped(folder: Path, stamp: Stamp) -> Bool {
+  (any read_ledger(place) returned saved { place == folder and xxh.xxh64(saved) == stamp.hash })
+    and any io.list_names(listed) returned names {
+      listed == folder and every name in names {
+        if version_of(name) is some(version) { version <= stamp.latest }
+      }
+    }
+}
+
+// A restore or a sync doesn't take the lock, so it can bring a version at any time.
+pub fn check_unchanged(folder: Path, stamp: Stamp) {
+  claim if succeeds { is_as_stamped(folder, stamp) }
+
+  saved = read_ledger(folder) catch Problem.no_split { fail Problem.changed }
+  if xxh.xxh64(saved) != stamp.hash or find_later(io.list_names(folder), stamp.latest) is not none {
+    fail Problem.changed
+  }
 }
 
 // The three lists are nearly always of one version, which is then rebuilt just once.
@@ -144,13 +184,21 @@ pub fn load_list(folder: Path, version: Int, standing: Standing) -> Text {
   lists.render(ledger.divide_at(version), standing)
 }
 
-pub fn save(folder: Path, ledger: Ledger) {
+// Replaces the ledger that was loaded with this stamp, and no other.
+pub fn save(folder: Path, ledger: Ledger, stamp: Stamp) {
   proved require ledger.is_sealed()
   claim if succeeds {
     any io.save(_, saved, _) returned _ { is_saved_as(ledger, saved) }
   }
 
-  io.save(ledger_path(folder), ledger.encode())
+  // It looks at the split once there's nothing left to work out.
+  claim before io.save(_, _, _) {
+    Ledger.encode called and after Ledger.encode returned _ { is_as_stamped(folder, stamp) }
+  }
+
+  text = ledger.encode()
+  check_unchanged(folder, stamp)
+  io.save(ledger_path(folder), text)
 }
 
 // A run that was killed may have left its last renames in memory only. Nothing may be built on
