@@ -1162,3 +1162,27 @@ test "whatever is copied in before add touches the disk, it's built on or left a
     expect was_refused == (kind != :the_same)
   })
 }
+
+const b1_withdrawn = "1 test record withdrawn\n  b1 -[visit=v2]- e1 -[plant=p2]- a3\n"
+
+// The README's split, as if the run that added February had stopped once it saved the ledger.
+fn with_unwritten_february(scene: fn()) {
+  with_readme_january(() => {
+    write_file("feb", header + "e1,oak,p2,v2\nf1,oak,p6,v5\n")
+    write_file("march", header + "g1,oak,p7,v7\n")
+    _ = output_of("add feb")
+    for name in version_files { remove_file("split/v2/{name}") }
+    remove_file("split/v2")
+    scene()
+  })
+}
+
+test "an add that writes missing files tells of their leaks, though it then fails" with scenarios {
+  with_unwritten_february(() => {
+    main_host().edit_disk(disk => disk.max_file_size = 1024)
+    outcome = run_command("add march")
+    expect outcome.exit_code == 1 and outcome.stderr.contains("ledger.json")
+    expect read_file("split/v2/leaks.csv") is not none
+    expect outcome.stdout == "Wrote the missing files of version 2\nNew leaks: {b1_withdrawn}"
+  })
+}
