@@ -2,7 +2,7 @@
 import sim
 import server/scenarios {
   CommandResult, check_all_or_nothing, check_concurrent, main_host, read_file, read_file_bytes,
-  remove_file, run_command, set_disk_fault, start_command, wait, write_file,
+  remove_file, run_command, set_disk_fault, start_command, wait, wait_for, write_file,
 }
 import ./dataset
 import ./links
@@ -1184,5 +1184,53 @@ test "an add that writes missing files tells of their leaks, though it then fail
     expect outcome.exit_code == 1 and outcome.stderr.contains("ledger.json")
     expect read_file("split/v2/leaks.csv") is not none
     expect outcome.stdout == "Wrote the missing files of version 2\nNew leaks: {b1_withdrawn}"
+  })
+}
+
+fn tells_of(outcome: CommandResult, id: Str) -> Bool {
+  (outcome.stdout + outcome.stderr).contains("withdrawn\n  {id} -[")
+}
+
+// February withdraws b1 and March d1. The next file is another, so it has no reason to repeat them.
+test "whichever call on the disk fails, every withdrawal is told" with scenarios {
+  set_time_limit(120s)
+  (missing, calls) = (each("v2/", "v2/train.csv", "v2/leaks.csv"), each(0..=150))
+  with_tool(() => {
+    write_file("march", header + "h1,orchid,p5,v4\n")
+    write_file("april", header + "i1,oak,p9,v9\n")
+    ours = split_of("ours", ["jan", "feb"]).filter(file => not file.0.starts_with(missing))
+    paste("split", ours)
+    main_host().edit_disk(disk => disk.failing_calls = [calls])
+    first = run_command("add march")
+    var has_failed = false
+    main_host().edit_disk(disk => has_failed = replace(edit disk.failing_calls, []).is_empty())
+    if calls == 150 { expect not has_failed }  // So no call was left out.
+    expect tells_of(first, "b1") or copy_of("split") == ours
+
+    second = run_command("add april")
+    expect second.exit_code == 0 and (tells_of(first, "b1") or tells_of(second, "b1"))
+    is_withdrawn = read_file("split/v3/withdrawn.csv")?.contains("d1") == true
+    expect is_withdrawn == (tells_of(first, "d1") or tells_of(second, "d1"))
+  })
+}
+
+test "missing files' leaks are told on standard error if the output is closed" with scenarios {
+  with_unwritten_february(() => {
+    process = start_command("add march")
+    process.close_output()
+    expect process.wait_for_exit(1m) == 141
+    expect process.stderr().contains(b1_withdrawn)
+  })
+}
+
+test "missing files' leaks are told, though the split then changes" with scenarios {
+  with_unwritten_february(() => {
+    set_disk_fault(:slow(1s))
+    process = start_command("add march")
+    wait_for(1m, () => read_file("split/v2/train.csv") is not none)
+    write_file("split/v3/train.csv", "id,label\n")
+    set_disk_fault(:ok)
+    expect process.wait_for_exit(1m) == 1 and process.stderr() == "unseen: {split_changed}\n"
+    expect process.stdout().ends_with(b1_withdrawn)
   })
 }
