@@ -85,7 +85,9 @@
   which must then be an old copy. `list` still prints the versions that it has.
 - If a file has nothing new, `add` tells of the latest version's leaks again, in case that report was lost.
 - If one of the latest version's files is missing, `add` writes them again and reports that version's
-  leaks, even if it brings new records. An earlier version's files stay missing.
+  leaks at once, even if it brings new records, or then fails or refuses. An earlier version's files
+  stay missing. If that report can't go to standard output, it goes to standard error.
+- If `add` fails as it writes a version's files, it prints any leaks of that version above its error.
 - `add` also looks for a change to the split before it writes missing files. A run that writes nothing
   doesn't look. A ledger that has been replaced by the same bytes hasn't changed, and a deleted one has.
 - If a list disagrees with a ledger that has changed since it was read, any command says that the split

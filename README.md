@@ -175,7 +175,7 @@ libraries. These limits apply to all of them:
 | When `add` accepts a file, all its records and links are in the ledger. None is made up. | Correcting labels is only tested. |
 | `add` never gives a column a second spelling of an id or a link value. | |
 | `add` only starts to link by a column if its file has a row for every known record. | An earlier release may have started a column without those rows: describe them again. |
-| `add` makes no version until it has found or written the files of the one before. | That those are all four files is only tested. |
+| `add` makes no version until it has found or written the files of the one before. If it wrote them, it has tried to print their leaks before it saves or ends, even if it fails. | That those are all four files, and that the leaks are that version's, is only tested. A run that's killed as it writes the last file may tell nothing, and the leaks are then in leaks.csv. |
 | When `add` chooses sides for new groups, each of their labels is trained on. It's tested too, unless moving any one of its new groups to test would leave some label with nothing to train on. | Only the choice is proved. Forming the groups, counting the records that are already placed, and giving each record its group's side are only tested. |
 | After `add --test`, every new record is on the test list, and each label in a new group is trained on. The check behind its two refusals stops only a file for which that would be false. | That a dry run gives the same counts and refusals is only tested. So is counting those records toward the share of later files. |
 | If a file is accepted both with and without `--test`, each known record is on the same list either way. | |
@@ -195,7 +195,7 @@ Only tested, besides the above:
 - The test share, and that the rarest label chooses first.
 - That the seal notices damage. A test flips each bit of a small ledger in turn.
 - That a kill, a power cut, a failing disk or a second run leaves a whole version or none in the
-  ledger. The next `add` writes any of its files that are missing.
+  ledger. The next `add` writes any of its files that are missing, and reports its leaks.
 
 A slow model checks generated months, with every option of `add`, `screen` and `compare`. It also
 adds the kept rows to a copy of the split, alone and with each held-back record.

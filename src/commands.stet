@@ -1,4 +1,4 @@
-// The commands. Each returns what it has to print.
+// The commands. Each returns what it has to print if it succeeds.
 import cli
 import io
 import ./comparison
@@ -109,10 +109,9 @@ pub fn add(folder: Path, file: Path, options: AddOptions) -> Text {
         or store.write_files(folder, was.changes.size) returned _)
   }
 
-  // The report begins with what finishing that version had to tell.
-  claim if succeeds and not options.dry_run {
-    last finish_latest returned repairs and result.starts_with(repairs)
-  }
+  // It has told of the leaks in any missing files that it wrote, before it saves and if it fails.
+  claim before store.save(_, _, _) { has_told_of_files() }
+  claim if fails or store.save never called { has_told_of_files() }
 
   // A new version's files are written only once it's saved, and have what `list` will rebuild.
   claim before store.write_files(_, version, divide, _) {
@@ -137,22 +136,21 @@ pub fn add(folder: Path, file: Path, options: AddOptions) -> Text {
   var (ledger, stamp) = store.load(folder)
   Plan { batch, before, change, has_new_column } = plan_file(edit ledger, text, options)
   proof promises.rows_are_taken_in(ledger.changes, before.dataset, change, batch.rows)
-  repairs = if options.dry_run { "" } else { finish_latest(folder, ledger, stamp, before) }
+  has_told = not options.dry_run and finish_latest(folder, ledger, stamp, before)
   if change.is_empty() and not has_new_column {
     // The run that made the latest version may have stopped before it told of its leaks.
-    untold = if repairs.is_empty() { latest_leaks(ledger, before) } else { [] }
-    return repairs + reports.nothing_new(ledger.latest(), untold, leaks_shown)
+    untold = if has_told { [] } else { latest_leaks(ledger, before) }
+    return reports.nothing_new(ledger.latest(), untold, leaks_shown)
   }
 
   after = ledger.append(change)
   found = leaks.find(before, after)
   if not options.dry_run {
     store.save(folder, ledger, stamp)
-    store.write_files(folder, ledger.latest(), after, found)
+    write_version(folder, ledger.latest(), after, found)
   }
 
-  var report = repairs
-  report.add("Version {ledger.latest()}: {reports.totals(after)}")
+  var report = "Version {ledger.latest()}: {reports.totals(after)}"
   report.add(reports.news(change, before))
   report.add(reports.coverage(after))
   report.add(reports.new_leaks(found, if options.dry_run { found.size } else { leaks_shown }))
@@ -184,15 +182,42 @@ fn plan_file(edit ledger: Ledger, text: Str, options: AddOptions) -> Plan {
 }
 
 // A run that stopped after it saved the ledger hasn't written its files, or reported its leaks.
-fn finish_latest(folder: Path, ledger: Ledger, stamp: store.Stamp, latest: Divide) -> Text {
+// This tells of them at once, so nothing that follows can lose them. It returns whether it had to.
+fn finish_latest(folder: Path, ledger: Ledger, stamp: store.Stamp, latest: Divide) -> Bool {
   version = ledger.latest()
   store.sync(folder, version)
-  if version == 0 or store.has_files(folder, version) { return "" }
+  if version == 0 or store.has_files(folder, version) { return false }
 
   found = latest_leaks(ledger, latest)
   store.check_unchanged(folder, stamp)
-  store.write_files(folder, version, latest, found)
-  "Wrote the missing files of version {version}\n" + reports.new_leaks(found, leaks_shown)
+  write_version(folder, version, latest, found)
+  tell(reports.repair(version, found, leaks_shown))
+  true
+}
+
+spec fn has_told_of_files() -> Bool {
+  after store.write_files(_, version, _, found) returned _ {
+    tell(reports.repair(version, found, leaks_shown)) called
+  }
+}
+
+fn tell(report: Str) {
+  io.write_stdout(report) catch _ { io.print_error(report.trim_end()) }
+}
+
+// A failure may still leave every file in place, and then no later run would tell of these leaks.
+fn write_version(folder: Path, version: Int, divide: Divide, found: [leaks.Leak]) {
+  claim if fails and not found.is_empty() {
+    io.print_error(reports.leaks_of(version, found, leaks_shown).trim_end()) called
+  }
+
+  store.write_files(folder, version, divide, found) catch e {
+    if not found.is_empty() {
+      io.print_error(reports.leaks_of(version, found, leaks_shown).trim_end())
+    }
+
+    fail e
+  }
 }
 
 fn latest_leaks(ledger: Ledger, latest: Divide) -> List<leaks.Leak> {

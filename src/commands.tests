@@ -2,10 +2,10 @@
 // written from the spec's words.
 import csv
 import random
-import system { FakeDisk }
+import system { FakeDisk, FakeStdout }
 import unicode
 
-with Fs, Disk, FileInfo, FileControl = FakeDisk.new()
+with Fs, Disk, FileInfo, FileControl = FakeDisk.new(), Stdout, Console = FakeStdout.new()
 
 type Id = Int where 0 <= it <= 15
 type Value = Int where 0 <= it <= 7

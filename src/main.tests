@@ -1194,7 +1194,7 @@ fn tells_of(outcome: CommandResult, id: Str) -> Bool {
 // February withdraws b1 and March d1. The next file is another, so it has no reason to repeat them.
 test "whichever call on the disk fails, every withdrawal is told" with scenarios {
   set_time_limit(120s)
-  (missing, calls) = (each("v2/", "v2/train.csv", "v2/leaks.csv"), each(0..=150))
+  (missing, calls) = (each("v2/", "v2/train.csv", "v2/leaks.csv"), each(0..=240))
   with_tool(() => {
     write_file("march", header + "h1,orchid,p5,v4\n")
     write_file("april", header + "i1,oak,p9,v9\n")
@@ -1204,7 +1204,7 @@ test "whichever call on the disk fails, every withdrawal is told" with scenarios
     first = run_command("add march")
     var has_failed = false
     main_host().edit_disk(disk => has_failed = replace(edit disk.failing_calls, []).is_empty())
-    if calls == 150 { expect not has_failed }  // So no call was left out.
+    if calls == 240 { expect not has_failed }  // So no call was left out.
     expect tells_of(first, "b1") or copy_of("split") == ours
 
     second = run_command("add april")

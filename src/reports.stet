@@ -44,8 +44,15 @@ pub fn new_leaks(found: [Leak], limit: Size) -> Text {
 // `found` has the leaks of the latest version.
 pub fn nothing_new(latest: Int, found: [Leak], limit: Size) -> Text {
   text = "Nothing is new, so no version was made.\n"
-  if found.is_empty() { return text }
-  "{text}Leaks that version {latest} found: {withdrawals(found, limit)}"
+  if found.is_empty() { text } else { text + leaks_of(latest, found, limit) }
+}
+
+pub fn leaks_of(version: Int, found: [Leak], limit: Size) -> Text {
+  "Leaks that version {version} found: {withdrawals(found, limit)}"
+}
+
+pub fn repair(version: Int, found: [Leak], limit: Size) -> Text {
+  "Wrote the missing files of version {version}\n" + new_leaks(found, limit)
 }
 
 // Shows at most `limit` of them.
