@@ -1234,3 +1234,20 @@ test "missing files' leaks are told, though the split then changes" with scenari
     expect process.stdout().ends_with(b1_withdrawn)
   })
 }
+
+test "a label of two records chooses before one of a hundred, whatever its name" with scenarios {
+  common = each("ash", "willow")
+  with_tool(() => {
+    write_file(
+      "first",
+      header
+        + List.filled_by(50, at => "s{at + 1},{common},,v1\nt{at + 1},{common},,v2\n").join("")
+        + "n1,pine,,v1\ny1,yew,,v2\no1,orchid,,v3\nn2,pine,,v3\no2,orchid,,v4\nh1,holly,,v4\n",
+    )
+    _ = output_of("init --link plant --link visit")
+    expect output_of("add first")
+      == "Version 1: 104 train, 2 test (1.9%), 0 withdrawn\nNew records: 104 to train, 2 to test\n"
+        + "Labels: 5, with 3 missing from test and 0 from train\nNo new leaks\n"
+    expect output_of("list 1 test") == "id,label\nn2,pine\no1,orchid\n"
+  })
+}
