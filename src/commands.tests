@@ -4,6 +4,7 @@ import csv
 import random
 import system { FakeDisk, FakeStdout }
 import unicode
+import xxh
 
 with Fs, Disk, FileInfo, FileControl = FakeDisk.new(), Stdout, Console = FakeStdout.new()
 
@@ -155,6 +156,27 @@ fn check_rare_labels(after: Release, groups: [Set<Text>]) {
       expect after.count(after.train, after.labels[id]) > 0
       expect after.count(after.test, after.labels[id]) > 0 or after.needs(group)
     }
+  }
+}
+
+// In the order that `status` lists them, each label that has no test record gets the smallest of
+// its new groups that can be spared. A hash of their first ids decides between two of one size.
+fn check_choosing_order(after: Release, groups: [Set<Text>]) {
+  var draft = copy after
+  for group in groups {
+    draft.train.add_all(group)
+    draft.test = draft.test.difference(group)
+  }
+
+  (_, some(rows)) = status("split", none).cut_text("test  withdrawn\n") else panic("it has a table")
+  for label in rows.lines().map(row => row.cut(' ').0) {
+    if draft.count(draft.test, label) > 0 { continue }
+
+    spare = groups.filter(group => draft.count(group, label) > 0 and not draft.needs(group))
+    chosen = spare.min_by(group => (group.size, xxh.xxh64(group.keys().sorted()[0]))) else continue
+    expect after.test.has_all(chosen)
+    draft.train = draft.train.difference(chosen)
+    draft.test.add_all(chosen)
   }
 }
 
@@ -453,7 +475,10 @@ fn check_months(months: [Month], percent: Percent) {
     } else {
       groups = new_groups(before, after)
       check_rare_labels(after, groups)
-      if not options.test { check_share(after, groups, percent) }
+      if not options.test {
+        check_choosing_order(after, groups)
+        check_share(after, groups, percent)
+      }
     }
 
     releases.push(after)
@@ -566,6 +591,35 @@ test "visits for testing are refused or tested as the model says" (seed: u64) {
   }
 
   _ = add_for_testing(entries, before, options)
+}
+
+// Each visit has a few records of two labels. Some visits and plants were seen in the first month.
+fn draw_visits(edit rng: random.Rng, month: Int) -> List<Entry> {
+  var entries = List<Entry>()
+  for _ in 0..6 {
+    visit = rng.below(10 * month)
+    for label in List.filled_by(2, _ => "label{rng.below(5 * month)}") {
+      for _ in 0..=rng.below(3) {
+        (id, plant) = ("m{month}r{entries.size}", rng.below(100))
+        links: List<Text> = ["plant={plant}", "visit={visit}"]
+        entries.push(Entry { id, label, links, line: "{id},{label},{plant},{visit},\n" })
+      }
+    }
+  }
+
+  entries
+}
+
+// The months above seldom have two labels that want different groups, and can't both have them.
+test "labels choose their test groups in the order that status lists them" (seed: u64) {
+  set_time_limit(120s)
+  var rng = random.new(seed), before = Release {}
+  _ = init("split", ["plant", "visit"], 1 + rng.below(30))
+  for month in 1..=2 {
+    after = before.add_entries(draw_visits(edit rng, month))
+    check_choosing_order(after, new_groups(before, after))
+    before = after
+  }
 }
 
 // Trains on a record with this id and label, and expects to read just those back from its list.
