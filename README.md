@@ -144,8 +144,10 @@ Run it again. **A copy that comes after that look can't be noticed,** and it may
 or be replaced by it, so don't sync the split while `add` runs.
 
 Without `--test` or `--trained`, an arrival that's linked to training joins it, and one that's linked
-only to test records joins them. The other groups are placed so that labels are on both sides, rarest
-first, and then to approach the test share. A withdrawn record is neither tested nor trained on.
+only to test records joins them. The other groups are placed so that labels are on both sides, and
+then to approach the test share. Labels choose in the order that `status` lists them after the file:
+fewest training and test records first, and then by name. A withdrawn record is neither tested nor
+trained on.
 
 `compare` lists the records that are on both test lists, except those since found to be linked to
 what either release was trained on. Its answer can shrink as links are found, and `--as-of VERSION`

@@ -1,8 +1,8 @@
 // Chooses a side for each new group that has no link to an earlier record.
 //
-// Every group starts in training. Labels that have no test records then get a group each, rarest
-// first, and after that more groups move while they bring their labels closer to the test share. No
-// move ever takes a label's last training records.
+// Every group starts in training. Labels that have no test records then get a group each, starting
+// with the one that has the fewest records. After that more groups move while they bring their
+// labels closer to the test share. No move ever takes a label's last training records.
 part proofs/placement
 
 import xxh
@@ -12,6 +12,8 @@ pub type Percent = Int where 1 <= it <= 99
 
 // How many of a label's records are on each list. Withdrawn ones don't count, so they get replaced.
 pub data Tally { train: Int = 0, test: Int = 0 }
+
+fn Tally.size(self) -> Int { @train + @test }
 
 pub fn Tally.add(edit self, side: Side, count: Int) {
   match side {
@@ -68,7 +70,7 @@ pub fn place(groups: [Group], settled: Map<Text, Tally>, test_percent: Percent) 
   var draft = Draft.all_in_training(groups, settled)
   order = shuffled(groups)
   holders = find_holders(groups, smallest_first(groups, order))
-  labels = holders.keys().sorted_by(label => (holders[label].size, label[..]))
+  labels = holders.keys().sorted_by(label => (draft.tallies[label].size(), label[..]))
   prove every at in order {
     every label, _ in groups[at].labels { labels.has(label) }
   }
