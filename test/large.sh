@@ -55,6 +55,10 @@ grep -q '^New link values on known records: 1000000' out
 printf 'id,label,plant,visit,frame\nlate,oak,,,1000000.0\n' > late.csv
 expect_refusal "another spelling of '1000000'" add late.csv
 
+# So does each of a million ids, when every one comes back with a zero-width space.
+awk 'NR > 1 { sub(/,/, "\342\200\213,") } { print }' all.csv > pasted.csv
+expect_refusal "line 2: the id 'r0<U+200B>' is another spelling of 'r0'" add pasted.csv
+
 # A list that has lost just its last line is noticed.
 sed '$d' split/v4/train.csv > split/v5/train.csv
 expect_refusal v5/train.csv status
