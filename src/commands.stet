@@ -202,6 +202,8 @@ spec fn has_told_of_files() -> Bool {
 }
 
 fn tell(report: Str) {
+  claim io.write_stdout(report.bytes) returned _ or io.print_error(report.trim_end()) called
+
   io.write_stdout(report) catch _ { io.print_error(report.trim_end()) }
 }
 
