@@ -54,8 +54,8 @@
 - Ids differ only in how an accent was typed if Unicode's NFC makes them the same. That also covers a
   few characters without accents, such as a Korean syllable that's typed whole or in parts.
 - `.0` is a spelling of 0. `12.` isn't a whole number, as it has no zero after its point.
-- Spaces that only invisible characters keep from the end of an id or a link value are part of its
-  spelling. An id may be just invisible characters, and all such ids are spellings of one.
+- A space between a name and an invisible character at its end only changes the spelling too.
+- An id may be just invisible characters. Any other such id is then another spelling of it.
 - In a link value, an i may have other accents and still be respelled: `í` and `İ` with an acute are
   spellings of one letter. In an id, i, I, ı and İ are four letters.
 - Of several respelled values, the first in the file is named, with the column's earliest spelling.

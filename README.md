@@ -94,8 +94,8 @@ across the whole dataset: number visits once, and not afresh each month. Write i
 time, apart from case.
 
 - A file is refused if it gives `id` or a link column a new spelling of a value that the column has, in
-  the ledger or in the file. A spelling that the ledger has in that column is accepted, and links only
-  to itself. These make another spelling, alone or together:
+  the ledger or in the file. A spelling that the ledger has in that column is accepted, and links as it
+  did before. These make another spelling, alone or together:
   - a whole number's extra zeros, as in `012` or `12.0` for `12`. A whole number is any number of the
     digits 0 to 9, perhaps followed by a point and one or more zeros;
   - invisible characters, which are Unicode's default ignorable ones, such as a zero-width space or a
@@ -185,7 +185,7 @@ libraries. These limits apply to all of them:
 | `screen` prints all of a record's rows either with `--held` or without it, and never both ways. They're in the file's order, cell for cell. It writes no file, though it takes the folder's lock. | The quoting and line ends, and that blank rows are dropped, are only tested. |
 | `compare` picks exactly the records that are on both test lists and aren't linked to either training list, once each. | With `--as-of`, links that were found after that version don't count. |
 | `add`, `screen`, `status` and `compare` refuse a ledger that has a later version's folder beside it, or that differs by a byte from the newest copy of a list. | Finding those folders and files by their names is only tested. "Output" says what this check can't notice. |
-| Once it has planned a version, `add` writes nothing until it has read the ledger again, found the same hash, and seen no later version's folder. It does so just before it saves the ledger, even if it has written missing files. | The hash finds accidents, and won't stop a forger. A copy that comes after the look isn't covered. |
+| Once it has planned a version, `add` saves neither the ledger nor any version's files until it has read the ledger again, found the same hash, and seen no later version's folder. It does so just before it saves the ledger, even if it has written missing files. | The hash finds accidents, and won't stop a forger. A copy that comes after the look isn't covered. |
 
 Checked at run time:
 - A version's lists are compared with their saved checksum whenever they're rebuilt, and a ledger

@@ -1,4 +1,5 @@
 # Reviews
+Bugs 1 to 5 and 8 have since been fixed. Bugs 6 and 7 are open.
 
 ## 2027-01-09, of 82c5c9f
 Four bugs, none of them in `--test` or `screen`. Below, "January" is the split after README.md's `init`
