@@ -1,9 +1,7 @@
 # Notes
 
 ## Open questions about the spec
-- Should a placeholder that also has an invisible character be refused, such as `NA` with a zero-width
-  space after it, or `#NV` with one before it? It isn't among the values that the owner listed, so it's
-  taken for a name, and links the records that have it.
+There are none.
 
 ## Rules that must always hold
 1. A record that has ever been in training never enters a test set.
@@ -60,9 +58,14 @@
   spellings of one letter. In an id, i, I, ı and İ are four letters.
 - Of several respelled values, the first in the file is named, with the column's earliest spelling.
 - Two spellings that a ledger already has stay different values, and aren't linked.
-- `Err:` with no digit after it is a name.
-- An empty line is skipped, and so is a row that has a blank cell for each column. Any other bad row
-  refuses the whole file.
+- `Err:` with no digit after it is a name. So is a placeholder that also has an invisible character,
+  such as `NA` with a zero-width space, unless the whole cell still fits the README's rule for `#`.
+- Only link cells are checked for placeholders. Rows whose id is `#N/A` become one record.
+- A cell is one value, so `p1;p9` isn't linked to `p1`.
+- Two columns with the same name refuse the file, even ignored ones, or `X` and `x`. Columns whose
+  names are empty don't count.
+- An empty line is skipped, and so is a row below the header that has a blank cell for each column.
+  Such a row above the header is taken for the header. That and any other bad row refuse the whole file.
 - A row is refused as a second header if it has `id`, `label` and a link column's name in any cells.
 - Leaving a record or a link value out of a later file doesn't remove it.
 - A label is for the whole record, so two rows of a file that disagree are refused, even with `--relabel`.
@@ -84,6 +87,7 @@
 - `add`, `screen`, `status` and `compare` refuse to run if a folder such as v7 is newer than the ledger,
   which must then be an old copy. `list` still prints the versions that it has.
 - If a file has nothing new, `add` tells of the latest version's leaks again, in case that report was lost.
+  If the next file has something new, a lost report's leaks are only in leaks.csv.
 - If one of the latest version's files is missing, `add` writes them again and reports that version's
   leaks at once, even if it brings new records, or then fails or refuses. An earlier version's files
   stay missing. If that report can't go to standard output, it goes to standard error.
