@@ -1251,3 +1251,50 @@ test "a label of two records chooses before one of a hundred, whatever its name"
     expect output_of("list 1 test") == "id,label\nn2,pine\no1,orchid\n"
   })
 }
+
+const trained_before = "id,label,plant,visit,path\n"
+  + "c1,orchid,p3,v3,c1.jpg\na1,oak,p1,v1,a1.jpg\na2,oak,p2,v2,a2.jpg\n"
+
+test "a split is started from old training, added to, corrected and compared" with scenarios {
+  with_tool(() => {
+    expect output_of("init --link Plant --link visit --test-percent 25")
+      == "Started a split\nAims to test on 25% of each label\nRecords are linked by: plant, visit\n"
+
+    write_file("old", trained_before)
+    expect output_of("add old --trained")
+      == "Version 1: 3 train, 0 test, 0 withdrawn\nNew records: 3 to train, 0 to test\n"
+        + "Labels: 2, with 2 missing from test and 0 from train\nNo new leaks\n"
+        + "Columns that don't link records: path\n"
+
+    write_file("new", header + "d1,orchid,p5,v5\nb1,oak,p4,v4\na3,oak, P1,v6\n")
+    expect output_of("add new")
+      == "Version 2: 4 train, 2 test (33.3%), 0 withdrawn\nNew records: 1 to train, 2 to test\n"
+        + "Labels: 2, with 0 missing from test and 0 from train\nNo new leaks\n"
+
+    leak = "1 test record withdrawn\n  b1 -[plant=p2]- a2\n"
+    write_file("fixes", header + "b1,oak,p2,v4\nd1,lily,p5,v5\n")
+    expect output_of("add fixes --relabel")
+      == "Version 3: 4 train, 1 test (20.0%), 1 withdrawn\nNew records: 0 to train, 0 to test\n"
+        + "New link values on known records: 1\nLabels corrected: 1\n"
+        + "Labels: 3, with 2 missing from test and 1 from train\nNew leaks: {leak}"
+    expect output_of("add fixes")
+      == "Nothing is new, so no version was made.\nLeaks that version 3 found: {leak}"
+
+    now = run_command("compare 2 2")
+    expect (now.exit_code, now.stdout) == (0, "id,label\nd1,lily\n")
+    expect now.stderr.contains("Left out as since linked to their training: 1")
+    then = run_command("compare 2 2 --as-of 2")
+    expect (then.exit_code, then.stdout) == (0, "id,label\nb1,oak\nd1,orchid\n")
+    expect then.stderr.contains("As of version 2")
+
+    expect output_of("status")
+      == "Version 3 of 3: 4 train, 1 test (20.0%), 1 withdrawn\n"
+        + "Checksum: 102cb460ef1e2bbe3bb98c95e684aa3d0d57f1245b4599d6a33e82ecb457af01\n"
+        + "Aims to test on 25% of each label\nRecords are linked by: plant, visit\n"
+        + "Labels: 3, with 2 missing from test and 1 from train\n\n"
+        + "label   train  test  withdrawn\n"
+        + "lily        0     1          0\n"
+        + "orchid      1     0          0\n"
+        + "oak         3     0          1\n"
+  })
+}
