@@ -9,15 +9,31 @@ import ./links
 
 const header = "id,label,plant,visit\n"
 
+// The README's first month. b1 and d1 are tested, and the rest are in training.
 const january = header
-  + "a1,oak,p1,v1\na2,oak,p1,v1\na3,oak,p2,v1\nb1,oak,p3,v2\nb2,oak,p3,v3\n"
-  + "c1,orchid,p4,v4\nc2,orchid,p4,v4\nd1,orchid,p5,v5\n"
+  + "a1,oak,p1,v1\na2,oak,p1,v1\na3,oak,p2,v1\nb1,oak,p3,v2\n"
+  + "c1,orchid,p4,v3\nc2,orchid,p4,v3\nd1,orchid,p5,v4\n"
 
-// e1 is a picture of a training plant, from a visit that's tested on.
-const february = header + "e1,oak,p2,v2\nf1,oak,p6,v6\ng1,fern,p7,v7\n"
+// A row for a second picture of b1's plant, which is tested and withdrawn along with it.
+const b2 = "b2,oak,p3,v0\n"
+
+// e1 is a picture of a training plant on b1's visit, so it withdraws b1.
+const february = header + "e1,oak,p2,v2\nf1,oak,p6,v5\ng1,fern,p7,v7\n"
+
+// h1 is a picture of d1's plant on a training visit, so it withdraws d1.
+const march = header + "h1,orchid,p5,v3\n"
+
+// i1 has no link to any of the others.
+const april = header + "i1,oak,p9,v9\n"
 
 fn with_tool(scene: fn()) {
-  scenarios.run(main, autostart: false, files: [("jan", january), ("feb", february)], scene)
+  files: List<(Str, [u8])> = [
+    ("jan", january),
+    ("feb", february),
+    ("march", march),
+    ("april", april),
+  ]
+  scenarios.run(main, autostart: false, files: files, scene)
 }
 
 fn output_of(command: Str) -> Text {
@@ -26,13 +42,17 @@ fn output_of(command: Str) -> Text {
   outcome.stdout
 }
 
-fn with_january(scene: fn()) {
+// Starts a split whose first version is made from this text.
+fn with_split(text: Str, scene: fn()) {
   with_tool(() => {
+    write_file("first", text)
     _ = output_of("init --link plant --link visit")
-    _ = output_of("add jan")
+    _ = output_of("add first")
     scene()
   })
 }
+
+fn with_january(scene: fn()) { with_split(january, scene) }
 
 fn refusal(message: Str) -> CommandResult {
   CommandResult { exit_code: 1, stderr: "unseen: {message}\n" }
@@ -55,10 +75,10 @@ test "a first version is placed, written and printed" with scenarios {
     expect output_of("-d s init --link Plant --link visit --test-percent 30")
       == "Started a split\nAims to test on 30% of each label\nRecords are linked by: plant, visit\n"
     expect output_of("-d s add jan")
-      == "Version 1: 5 train, 3 test (37.5%), 0 withdrawn\nNew records: 5 to train, 3 to test\n"
+      == "Version 1: 5 train, 2 test (28.6%), 0 withdrawn\nNew records: 5 to train, 2 to test\n"
         + "Labels: 2, with 0 missing from test and 0 from train\nNo new leaks\n"
     expect read_file("s/v1/train.csv") == "id,label\na1,oak\na2,oak\na3,oak\nc1,orchid\nc2,orchid\n"
-    expect read_file("s/v1/test.csv") == "id,label\nb1,oak\nb2,oak\nd1,orchid\n"
+    expect read_file("s/v1/test.csv") == "id,label\nb1,oak\nd1,orchid\n"
     expect read_file("s/v1/withdrawn.csv") == "id,label\n"
     expect read_file("s/v1/test.csv") == output_of("-d s list 1 test")
   })
@@ -76,7 +96,7 @@ test "add aims at the share that init was given, which is 20% by default" with s
 }
 
 test "a later version withdraws records, and the earlier one stays as it was" with scenarios {
-  with_january(() => {
+  with_split(january + b2, () => {
     _ = output_of("add feb")
     expect output_of("list 2 withdrawn") == "id,label\nb1,oak\nb2,oak\n"
     expect output_of("list 2 test") == "id,label\nd1,orchid\nf1,oak\n"
@@ -85,7 +105,7 @@ test "a later version withdraws records, and the earlier one stays as it was" wi
 }
 
 test "new leaks are printed and written" with scenarios {
-  with_january(() => {
+  with_split(january + b2, () => {
     first = "b1 -[visit=v2]- e1 -[plant=p2]- a3"
     second = "b2 -[plant=p3]- {first}"
     expect output_of("add feb")
@@ -97,7 +117,7 @@ test "new leaks are printed and written" with scenarios {
 
 test "add prints ten leaks, and a dry run and leaks.csv have them all" with scenarios {
   with_january(() => {
-    write_file("more", header + List.filled_by(9, at => "n{at},oak,p3,\n").join(""))
+    write_file("more", header + List.filled_by(10, at => "n{at},oak,p3,\n").join(""))
     _ = output_of("add more")
     expect output_of("add feb --dry-run").count("]- a3\n") == 11
     report = output_of("add feb")
@@ -124,7 +144,7 @@ test "every command uses the folder that it's given" with scenarios {
 }
 
 test "status counts each label's records, rarest first" with scenarios {
-  with_january(() => {
+  with_split(january + b2, () => {
     first = output_of("status")
     _ = output_of("add feb")
     expect output_of("status 1") == first.replace("1 of 1", "1 of 2")
@@ -143,7 +163,7 @@ test "status counts each label's records, rarest first" with scenarios {
 }
 
 test "two versions are compared on what's unseen by both" with scenarios {
-  with_january(() => {
+  with_split(january + b2, () => {
     _ = output_of("add feb")
     expect run_command(each("compare 1 2", "compare 2 1")) == CommandResult {
       stdout: "id,label\nd1,orchid\n",
@@ -160,7 +180,6 @@ test "two versions are compared on what's unseen by both" with scenarios {
 test "a leak that's found after both versions counts against them" with scenarios {
   with_january(() => {
     _ = output_of("add feb")
-    write_file("march", header + "h1,orchid,p5,v4\n")
     _ = output_of("add march")
     outcome = run_command("compare 1 2")
     expect outcome.stdout == "id,label\n" and outcome.stderr.ends_with("their training: 1\n")
@@ -169,10 +188,10 @@ test "a leak that's found after both versions counts against them" with scenario
 }
 
 test "a link to training that neither version had doesn't count against them" with scenarios {
-  with_january(() => {
+  with_split(january + b2, () => {
     write_file("later", header + "g1,fern,p7,v7\n")
     _ = output_of("add later")
-    write_file("later", header + "h1,fern,p7,v5\n")
+    write_file("later", header + "h1,fern,p7,v4\n")
     _ = output_of("add later")
     expect output_of("list 3 withdrawn") == "id,label\nd1,orchid\n"
     expect run_command("compare 1 1").stdout == "id,label\nb1,oak\nb2,oak\nd1,orchid\n"
@@ -182,7 +201,7 @@ test "a link to training that neither version had doesn't count against them" wi
 
 test "a label that only one version was trained on is pointed out" with scenarios {
   with_january(() => {
-    write_file("later", header + "h1,moss,p8,v5\n")
+    write_file("later", header + "h1,moss,p8,v4\n")
     expect output_of("add later").contains("Labels: 3, with 0 missing from test and 1 from train\n")
     write_file("later", header + "h2,moss,p9,v9\n")
     _ = output_of("add later")
@@ -200,7 +219,7 @@ test "a dry run says what the real one will, and saves nothing" with scenarios {
 }
 
 test "a corrected label shows from its version on, and in comparisons" with scenarios {
-  with_january(() => {
+  with_split(january + b2, () => {
     write_file("fixes", header + "b1,elm,,v8\n")
     expect output_of("add fixes --relabel").contains("on known records: 1\nLabels corrected: 1\n")
     expect output_of("list 1 test") == "id,label\nb1,oak\nb2,oak\nd1,orchid\n"
@@ -212,7 +231,7 @@ test "a corrected label shows from its version on, and in comparisons" with scen
 test "what earlier models were trained on stays in training" with scenarios {
   with_tool(() => {
     _ = output_of("init --link plant --link visit")
-    expect output_of("add jan --trained").starts_with("Version 1: 8 train, 0 test, 0 withdrawn\n")
+    expect output_of("add jan --trained").starts_with("Version 1: 7 train, 0 test, 0 withdrawn\n")
     _ = output_of("add feb")
     expect output_of("list 2 test") == "id,label\nf1,oak\n"
     expect run_command("add feb --trained")
@@ -222,7 +241,7 @@ test "what earlier models were trained on stays in training" with scenarios {
 
 // Describes January's records again, with this hash for c1 and d1 and none for the others.
 fn january_with_hash(c1: Str, d1: Str) -> Text {
-  "id,label,plant,visit,hash\na1,oak,,,\na2,oak,,,\na3,oak,,,\nb1,oak,,,\nb2,oak,,,\n"
+  "id,label,plant,visit,hash\na1,oak,,,\na2,oak,,,\na3,oak,,,\nb1,oak,,,\n"
     + "c1,orchid,,,{c1}\nc2,orchid,,,\nd1,orchid,,,{d1}\n"
 }
 
@@ -263,12 +282,11 @@ test "a new link column needs withdrawn records too, and one in use needs none" 
     _ = output_of("add feb")
     write_file(
       "hashes",
-      january_with_hash("", "").replace("b2,oak,,,\n", "e1,oak,,,\nf1,oak,,,\ng1,fern,,,\n"),
+      january_with_hash("", "").replace("b1,oak,,,\n", "e1,oak,,,\nf1,oak,,,\ng1,fern,,,\n"),
     )
     expect run_command("add hashes --link plant --link hash").stderr
-      .ends_with("missing 1 record, starting with b2\n")
-    write_file("march", header + "h1,oak,p9,v9\n")
-    expect output_of("add march --link Plant").starts_with("Version 3: ")
+      .ends_with("missing 1 record, starting with b1\n")
+    expect output_of("add april --link Plant").starts_with("Version 3: ")
   })
 }
 
@@ -342,7 +360,7 @@ test "another language's spreadsheet error, or an invisible cell, costs no test 
     ("Err:502", "Err:502"),
     ("\u{200b}", "<U+200B>"),
   )
-  with_readme_january(() => {
+  with_january(() => {
     reason = "'{shown}' would link every record whose visit is unknown; leave the cell empty"
     expect_rows_refused("x1,oak,p1,{cell}\nx2,oak,p3,{cell}\n", "", "line 2: {reason}")
     write_file("new", header + "f1,oak,p6,v5\nx1,oak,p1,{cell}\n")
@@ -447,8 +465,8 @@ test "two commands at once act as if one ran after the other" with scenarios {
   set_time_limit(120s)
   (first, second) = each(
     ("add feb", "add feb"),
-    ("add feb", "add march"),
-    ("add checked --test", "add march"),
+    ("add feb", "add revisit"),
+    ("add checked --test", "add revisit"),
     ("add feb", "list 2 test"),
     ("list 2 test", "add feb"),
     ("status", "add feb"),
@@ -457,14 +475,14 @@ test "two commands at once act as if one ran after the other" with scenarios {
     ("-d new init --link plant", "-d new init --link visit"),
   )
   with_january(() => {
-    write_file("march", header + "h1,oak,p6,v1\n")
+    write_file("revisit", header + "h1,oak,p6,v1\n")
     write_file("checked", header + "x1,oak,p6,v9\n")
     check_concurrent(first, second)
   })
 }
 
 test "the next add writes a version's missing files, and reports its leaks" with scenarios {
-  with_january(() => {
+  with_split(january + b2, () => {
     _ = output_of("add feb")
     path = "split/v2/{each("train", "test", "withdrawn", "leaks")}.csv"
     written = read_file(path)
@@ -477,18 +495,14 @@ test "the next add writes a version's missing files, and reports its leaks" with
 }
 
 test "an add with new records first finishes a version whose folder is gone" with scenarios {
-  with_tool(() => {
-    write_file("jan", header + "a1,oak,p1,v1\na2,oak,p1,v1\nb1,oak,p2,v2\n")
-    write_file("feb", header + "e1,oak,p1,v2\n")
-    write_file("march", header + "f1,oak,p3,v3\n")
-    for command in ["init --link plant --link visit", "add jan", "add feb"] {
-      _ = output_of(command)
-    }
-
+  with_split(header + "a1,oak,p1,v1\na2,oak,p1,v1\nb1,oak,p2,v2\n", () => {
+    write_file("second", header + "e1,oak,p1,v2\n")
+    write_file("third", header + "f1,oak,p3,v3\n")
+    _ = output_of("add second")
     written = version_files.map(name => read_file("split/v2/{name}"))
     for name in version_files { remove_file("split/v2/{name}") }
     remove_file("split/v2")
-    expect output_of("add march")
+    expect output_of("add third")
       == "Wrote the missing files of version 2\nNew leaks: 1 test record withdrawn\n"
         + "  b1 -[visit=v2]- e1 -[plant=p1]- a1\n"
         + "Version 3: 3 train, 1 test (25.0%), 1 withdrawn\nNew records: 0 to train, 1 to test\n"
@@ -499,7 +513,7 @@ test "an add with new records first finishes a version whose folder is gone" wit
 }
 
 test "an add whose report was lost tells of its leaks when it's run again" with scenarios {
-  with_january(() => {
+  with_split(january + b2, () => {
     process = start_command("add feb")
     process.close_output()
     expect process.wait_for_exit(1m) == 141
@@ -525,8 +539,7 @@ test "a ledger that has forgotten a leak isn't used for a comparison or a status
   with_january(() => {
     _ = output_of("add feb")
     backup = read_file("split/ledger.json") else panic("February is saved")
-    write_file("march", header + "h1,orchid,p5,v4\n")
-    expect output_of("add march").contains("\n  d1 -[plant=p5]- h1 -[visit=v4]- c1\n")
+    expect output_of("add march").contains("\n  d1 -[plant=p5]- h1 -[visit=v3]- c1\n")
     write_file("split/ledger.json", backup)
     expect run_command(each("compare 1 2", "status"))
       == refusal("the ledger is older than the folder v3 beside it: restore the newest ledger.json")
@@ -639,8 +652,6 @@ test "a ledger is refused exactly if the newest copy of a list differs" (
 ) with scenarios {
   set_time_limit(120s)
   with_january(() => {
-    write_file("march", header + "h1,orchid,p5,v4\n")
-    write_file("april", header + "i1,oak,p9,v9\n")
     for month in ["feb", "march"] { _ = output_of("add {month}") }
     for other in divide.Standing.all.filter(other => other != name) {
       _ = spoil(other.name, others_lost.map(lost => if lost { Fate.deleted } else { Fate.kept }))
@@ -692,16 +703,6 @@ test "a damaged link is noticed, though the lists are still right" with scenario
   })
 }
 
-// The README's first month: b1 and d1 are tested, and the rest are in training.
-fn with_readme_january(scene: fn()) {
-  with_tool(() => {
-    write_file("jan", january.replace("b2,oak,p3,v3\n", "").replace("v4", "v3").replace("v5", "v4"))
-    _ = output_of("init --link plant --link visit")
-    _ = output_of("add jan")
-    scene()
-  })
-}
-
 fn screening_report(spared: Int, remaining: Int, kept: Int, chains: [Str]) -> Text {
   "Test records spared: {spared}\nNew leaks that remain: {remaining}\nRecords kept: {kept}\n"
     + "Records held back: {chains.size}\n"
@@ -718,7 +719,7 @@ fn expect_screened(text: Str, options: Str, kept: Str, held: Str, report: Str) {
 }
 
 test "screen holds back a revisit, and add still takes it in" with scenarios {
-  with_readme_january(() => {
+  with_january(() => {
     chain = "b1 -[visit=v2]- e1 -[plant=p2]- a3"
     (kept, held) = ("f1,oak,p6,v5\n", "e1,oak,p2,v2\n")
     report = screening_report(1, 0, 1, [chain])
@@ -731,7 +732,7 @@ test "screen holds back a revisit, and add still takes it in" with scenarios {
 }
 
 test "screen keeps an export's columns and cells" with scenarios {
-  with_readme_january(() => {
+  with_january(() => {
     names = "Visit,ID,path,Plant,Label"
     expect_screened(
       "\u{feff}{names}\r\nv5,e1,\"img/e1.jpg\",P3,oak\r\nv6,e4,\"img/e4, left.jpg\",p3,oak\r\n"
@@ -745,7 +746,7 @@ test "screen keeps an export's columns and cells" with scenarios {
 }
 
 test "screen judges a record on all its rows, and holds it back whole" with scenarios {
-  with_readme_january(() => {
+  with_january(() => {
     (first, last) = ("g1,oak,p7,v7\n", "g1,oak,p3,v7\n")
     kept = "g2,oak,p7,v8\ng3,oak,p2,v8\ng4,orchid,p5,v7\n"
     chain = "b1 -[plant=p3]- g1 -[plant=p7]- g2 -[visit=v8]- g3 -[plant=p2]- a3"
@@ -755,7 +756,7 @@ test "screen judges a record on all its rows, and holds it back whole" with scen
 }
 
 test "screen keeps a known record, and the leak that it shows" with scenarios {
-  with_readme_january(() => {
+  with_january(() => {
     expect_screened(
       header + "h1,oak,p3,v1\nh2,orchid,p5,v2\nb1,oak,p2,v2\n",
       "",
@@ -767,7 +768,7 @@ test "screen keeps a known record, and the leak that it shows" with scenarios {
 }
 
 test "screen takes a new link column and corrected labels" with scenarios {
-  with_readme_january(() => {
+  with_january(() => {
     names = "id,label,plant,visit,hash\n"
     known = "a1,oak,p1,v1,h1\na2,oak,p1,v1,h2\na3,beech,p2,v1,h3\nb1,oak,p3,v2,h4\n"
       + "c1,orchid,p4,v3,h5\nc2,orchid,p4,v3,h6\nd1,orchid,p5,v4,h7\n"
@@ -788,12 +789,12 @@ test "screen prints the header if there are no rows, and needs no version" with 
   with_tool(() => {
     _ = output_of("init --link plant --link visit")
     expect_screened(header, "", header, header, screening_report(0, 0, 0, []))
-    expect_screened(january, "", january, header, screening_report(0, 0, 8, []))
+    expect_screened(january, "", january, header, screening_report(0, 0, 7, []))
   })
 }
 
 test "screen prints every chain, and none can drive the terminal" with scenarios {
-  with_readme_january(() => {
+  with_january(() => {
     rows = header + List.filled_by(12, at => "\"\u{1b}[1m\n{at + 10}\",oak,p2,v2\n").join("")
     chains =
       List.filled_by(12, at => "b1 -[visit=v2]- \u{fffd}[1m\u{fffd}{at + 10} -[plant=p2]- a3")
@@ -809,7 +810,7 @@ fn expect_refused_as_dry_run(arguments: Str, reason: Str) {
 }
 
 test "screen refuses the files that a dry run does, even for a held-back row" with scenarios {
-  with_readme_january(() => {
+  with_january(() => {
     for (rows, reason) in [
       ("e1,oak,NA,v2\n", "line 4: 'NA' would link"),
       ("e1,elm,,\n", "line 4: e1 is labeled 'elm' here"),
@@ -854,7 +855,7 @@ test "screen refuses an unsealed ledger's earlier damage when a dry run does" wi
 test "screen doesn't write a version's missing files" with scenarios {
   with_january(() => {
     remove_file("split/v1/leaks.csv")
-    expect_screened(january, "", january, header, screening_report(0, 0, 8, []))
+    expect_screened(january, "", january, header, screening_report(0, 0, 7, []))
   })
 }
 
@@ -874,7 +875,7 @@ fn expect_added_for_testing(text: Str, options: Str, report: Str) {
 }
 
 test "--test puts a file's new records on the test list, and isn't remembered" with scenarios {
-  with_readme_january(() => {
+  with_january(() => {
     report = "Version 2: 5 train, 6 test (54.5%), 0 withdrawn\nNew records: 0 to train, 4 to test\n"
     expect_added_for_testing(checked, "", "{report}{all_covered}No new leaks\n")
     expect output_of("list 2 test")
@@ -889,7 +890,7 @@ test "--test puts a file's new records on the test list, and isn't remembered" w
 }
 
 test "--test leaves an export's known records where they are" with scenarios {
-  with_readme_january(() => {
+  with_january(() => {
     expect_added_for_testing(
       header
         + "a1,oak,p1,v1\na2,oak,p1,v1\na3,orchid,p2,v1\nb1,oak,p3,v2\nc1,orchid,p4,v3\n"
@@ -902,7 +903,7 @@ test "--test leaves an export's known records where they are" with scenarios {
 }
 
 test "a known record's new link withdraws it, even with --test" with scenarios {
-  with_readme_january(() => {
+  with_january(() => {
     expect_added_for_testing(
       header + "b1,oak,p2,v2\nz1,oak,p30,v30\nz2,oak,p31,v31\nz3,orchid,p32,v32\n",
       "",
@@ -925,7 +926,7 @@ fn expect_refused_for_testing(text: Str, options: Str, message: Str) {
 }
 
 test "--test refuses a visit that has a training plant, until that's left out" with scenarios {
-  with_readme_january(() => {
+  with_january(() => {
     expect_refused_for_testing(
       checked + "x5,oak,p2,v10\n",
       "",
@@ -938,7 +939,7 @@ test "--test refuses a visit that has a training plant, until that's left out" w
 }
 
 test "--test refuses a record that's linked to a withdrawn one" with scenarios {
-  with_readme_january(() => {
+  with_january(() => {
     _ = output_of("add feb")
     expect_refused_for_testing(
       header + "x1,oak,p3,v10\n",
@@ -950,7 +951,7 @@ test "--test refuses a record that's linked to a withdrawn one" with scenarios {
 }
 
 test "--test refuses a new label, until it has been trained on" with scenarios {
-  with_readme_january(() => {
+  with_january(() => {
     expect_refused_for_testing(
       checked + "x5,fern,p13,v10\n",
       "",
@@ -986,7 +987,7 @@ test "--test goes by a new link column too" with scenarios {
 }
 
 test "what --test refuses can't drive the terminal" with scenarios {
-  with_readme_january(() => {
+  with_january(() => {
     write_file("odd", header + "\u{1b}[2J,\u{1b}[2J,{each("p1", "")},\n")
     outcome = run_command("add odd --test")
     expect outcome.exit_code == 1 and outcome.stderr.starts_with("unseen: --test ")
@@ -995,7 +996,7 @@ test "what --test refuses can't drive the terminal" with scenarios {
 }
 
 test "--test is in the help, and is a wrong command line with --trained" with scenarios {
-  with_readme_january(() => {
+  with_january(() => {
     expect output_of("add --help").contains("\n  --test ")
     outcome = run_command("add feb {each("--test --trained", "--trained --test")}")
     expect (outcome.exit_code, outcome.stdout) == (2, "")
@@ -1014,10 +1015,7 @@ fn expect_rows_refused(rows: Str, options: Str, message: Str) {
 const same_way = "write it the same way each time"
 
 test "a Turkish visit in capitals isn't taken for another" with scenarios {
-  with_tool(() => {
-    write_file("first", header + "a,oak,p1,Ayd\u{131}n-1\n")
-    _ = output_of("init --link plant --link visit")
-    _ = output_of("add first")
+  with_split(header + "a,oak,p1,Ayd\u{131}n-1\n", () => {
     expect_rows_refused(
       "x,oak,p2,AYDIN-1\n",
       "",
@@ -1031,7 +1029,7 @@ test "an invisible character doesn't make another plant or picture" with scenari
     ("z1,oak,p1\u{200b},v2\n", "", "the plant 'p1<U+200B>' is another spelling of 'p1'"),
     ("\u{feff}a1,oak,,\n", " --test", "the id '<U+FEFF>a1' is another spelling of 'a1'"),
   )
-  with_readme_january(() => expect_rows_refused(row, options, "line 2: {reason}; {same_way}"))
+  with_january(() => expect_rows_refused(row, options, "line 2: {reason}; {same_way}"))
 }
 
 // An earlier release took these for two visits: a is trained on, and x is tested.
@@ -1080,7 +1078,7 @@ fn split_of(folder: Str, months: [Str]) -> List<(Text, Text)> {
 const split_changed = "this command has stopped, as the split changed while it ran: run it again"
 
 test "a version that's copied in while add runs is left alone" with scenarios {
-  with_readme_january(() => {
+  with_january(() => {
     copied = split_of("other", ["jan", "feb"])
     write_file("oaks", header + "r0,oak,q0,w0\n")
 
@@ -1124,8 +1122,6 @@ test "whatever is copied in before add touches the disk, it's built on or left a
   set_time_limit(120s)
   (kind, is_finished) = (each(Copied.all), each(true, false))
   with_tool(() => {
-    write_file("march", header + "h1,orchid,p5,v4\n")
-    write_file("april", header + "i1,oak,p9,v9\n")
     ours =
       split_of("ours", ["jan", "feb"]).filter(file => is_finished or not file.0.starts_with("v2/"))
     copied = kind.files()
@@ -1165,11 +1161,9 @@ test "whatever is copied in before add touches the disk, it's built on or left a
 
 const b1_withdrawn = "1 test record withdrawn\n  b1 -[visit=v2]- e1 -[plant=p2]- a3\n"
 
-// The README's split, as if the run that added February had stopped once it saved the ledger.
+// A split as if the run that added February had stopped once it saved the ledger.
 fn with_unwritten_february(scene: fn()) {
-  with_readme_january(() => {
-    write_file("feb", header + "e1,oak,p2,v2\nf1,oak,p6,v5\n")
-    write_file("march", header + "g1,oak,p7,v7\n")
+  with_january(() => {
     _ = output_of("add feb")
     for name in version_files { remove_file("split/v2/{name}") }
     remove_file("split/v2")
@@ -1180,7 +1174,7 @@ fn with_unwritten_february(scene: fn()) {
 test "an add that writes missing files tells of their leaks, though it then fails" with scenarios {
   with_unwritten_february(() => {
     main_host().edit_disk(disk => disk.max_file_size = 1024)
-    outcome = run_command("add march")
+    outcome = run_command("add april")
     expect outcome.exit_code == 1 and outcome.stderr.contains("ledger.json")
     expect read_file("split/v2/leaks.csv") is not none
     expect outcome.stdout == "Wrote the missing files of version 2\nNew leaks: {b1_withdrawn}"
@@ -1196,8 +1190,6 @@ test "whichever call on the disk fails, every withdrawal is told" with scenarios
   set_time_limit(120s)
   (missing, calls) = (each("v2/", "v2/train.csv", "v2/leaks.csv"), each(0..=240))
   with_tool(() => {
-    write_file("march", header + "h1,orchid,p5,v4\n")
-    write_file("april", header + "i1,oak,p9,v9\n")
     ours = split_of("ours", ["jan", "feb"]).filter(file => not file.0.starts_with(missing))
     paste("split", ours)
     main_host().edit_disk(disk => disk.failing_calls = [calls])
@@ -1216,7 +1208,7 @@ test "whichever call on the disk fails, every withdrawal is told" with scenarios
 
 test "missing files' leaks are told on standard error if the output is closed" with scenarios {
   with_unwritten_february(() => {
-    process = start_command("add march")
+    process = start_command("add april")
     process.close_output()
     expect process.wait_for_exit(1m) == 141
     expect process.stderr().contains(b1_withdrawn)
@@ -1226,7 +1218,7 @@ test "missing files' leaks are told on standard error if the output is closed" w
 test "missing files' leaks are told, though the split then changes" with scenarios {
   with_unwritten_february(() => {
     set_disk_fault(:slow(1s))
-    process = start_command("add march")
+    process = start_command("add april")
     wait_for(1m, () => read_file("split/v2/train.csv") is not none)
     write_file("split/v3/train.csv", "id,label\n")
     set_disk_fault(:ok)
