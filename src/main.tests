@@ -60,14 +60,23 @@ fn refusal(message: Str) -> CommandResult {
 
 const version_files: List<Text> = ["train.csv", "test.csv", "withdrawn.csv", "leaks.csv"]
 
-// The ledger, and the files of each version up to this one.
-fn files_of(latest: Int) -> List<List<u8>?> {
-  var files: List<List<u8>?> = [read_file_bytes("split/ledger.json")]
-  for version in 1..=latest {
-    for name in version_files { files.push(read_file_bytes("split/v{version}/{name}")) }
-  }
+// The name and bytes of each file that a split has, as far as version 4.
+fn files_in(folder: Str) -> List<(Text, List<u8>)> {
+  var names: List<Text> = ["ledger.json"]
+  for version in 1..=4 { names.extend(version_files.map(name => "v{version}/{name}")) }
+  names.filter_map(name => (name, try read_file_bytes("{folder}/{name}")))
+}
 
-  files
+// Expects `add` to refuse a text, in a dry run and a real one, and not even to write a missing
+// file.
+fn expect_refused(text: Str, options: Str, message: Str) {
+  write_file("new", text)
+  remove_file("split/v1/leaks.csv")
+  before = files_in("split")
+  for dry_run in [" --dry-run", ""] {
+    expect run_command("add new{options}{dry_run}") == refusal(message)
+    expect files_in("split") == before
+  }
 }
 
 test "a first version is placed, written and printed" with scenarios {
@@ -255,12 +264,14 @@ test "a link column that's added later finds leaks, and is needed from then on" 
 }
 
 test "a new link column is refused without the old records" with scenarios {
-  expect_refused_after(
-    "a1,oak,p1,h1\na2,oak,p1,\n",
-    "b1,oak,p2,h1\n",
-    " --link hash",
-    "a new link column needs a row for every known record, but the file is missing 2 records, starting with a1",
-  )
+  with_split(header + "a1,oak,p1,\na2,oak,p1,\n", () => {
+    expect_refused(
+      "id,label,plant,visit,hash\nb1,oak,p2,,h1\n",
+      " --link hash",
+      "a new link column needs a row for every known record, but the file is missing 2 records, "
+        + "starting with a1",
+    )
+  })
 }
 
 test "a new link column is accepted with every record, and links the new ones to them"
@@ -362,7 +373,7 @@ test "another language's spreadsheet error, or an invisible cell, costs no test 
   )
   with_january(() => {
     reason = "'{shown}' would link every record whose visit is unknown; leave the cell empty"
-    expect_rows_refused("x1,oak,p1,{cell}\nx2,oak,p3,{cell}\n", "", "line 2: {reason}")
+    expect_refused(header + "x1,oak,p1,{cell}\nx2,oak,p3,{cell}\n", "", "line 2: {reason}")
     write_file("new", header + "f1,oak,p6,v5\nx1,oak,p1,{cell}\n")
     expect run_command("screen new") == refusal("line 3: {reason}")
   })
@@ -388,39 +399,20 @@ test "a spreadsheet's error is refused even if an earlier release took it in" wi
   })
 }
 
-// Adds the first rows to a new split, and expects the second to be refused and to change nothing.
-fn expect_refused_after(first: Str, second: Str, options: Str, message: Str) {
-  with_tool(() => {
-    write_file("first", "id,label,plant,hash\n{first}")
-    write_file("second", "id,label,plant,hash\n{second}")
-    _ = output_of("init --link plant")
-    _ = output_of("add first")
-    remove_file("split/v1/leaks.csv")
-    before = files_of(2)
-    expect run_command("add second{options}{each("", " --dry-run")}") == refusal(message)
-    expect files_of(2) == before
-  })
-}
-
 test "a plant whose number is respelled isn't taken for another" with scenarios {
   plant = each("12.0", "012")
-  expect_refused_after(
-    "a1,oak,12,\n",
-    "b1,oak,{plant},\n",
-    "",
-    "line 2: the plant '{plant}' is another spelling of '12'; write it the same way each time",
-  )
+  with_split(header + "a1,oak,12,\n", () => {
+    reason = "the plant '{plant}' is another spelling of '12'"
+    expect_refused(header + "b1,oak,{plant},\n", "", "line 2: {reason}; {same_way}")
+  })
 }
 
 test "an id whose accent is typed differently isn't taken for another" with scenarios {
   (was, now) = ("\u{e9}rable1.jpg", "e\u{301}rable1.jpg")
-  expect_refused_after(
-    "{was},maple,,\n",
-    "{now},maple,,\n",
-    "",
-    "line 2: the id '{now}' is another spelling of '{was}', with an accent typed differently; "
-      + "write it the same way each time",
-  )
+  with_split(header + "{was},maple,,\n", () => {
+    reason = "the id '{now}' is another spelling of '{was}', with an accent typed differently"
+    expect_refused(header + "{now},maple,,\n", "", "line 2: {reason}; {same_way}")
+  })
 }
 
 test "a wrong command line exits with 2" with scenarios {
@@ -508,7 +500,7 @@ test "an add with new records first finishes a version whose folder is gone" wit
         + "Version 3: 3 train, 1 test (25.0%), 1 withdrawn\nNew records: 0 to train, 1 to test\n"
         + "Labels: 1, with 0 missing from test and 0 from train\nNo new leaks\n"
     expect version_files.map(name => read_file("split/v2/{name}")) == written
-    expect files_of(3).all(file => file is not none)
+    expect files_in("split").size == 1 + 3 * version_files.size
   })
 }
 
@@ -658,7 +650,7 @@ test "a ledger is refused exactly if the newest copy of a list differs" (
     }
 
     changed = spoil(name.name, fates)
-    before = files_of(4)
+    before = files_in("split")
     for command in [
       "status",
       "status 1",
@@ -669,7 +661,7 @@ test "a ledger is refused exactly if the newest copy of a list differs" (
     ] {
       outcome = run_command(command)
       if changed is some(list) {
-        expect outcome == disagreement(list) and files_of(4) == before
+        expect outcome == disagreement(list) and files_in("split") == before
       } else {
         expect outcome.exit_code == 0
       }
@@ -712,10 +704,10 @@ fn screening_report(spared: Int, remaining: Int, kept: Int, chains: [Str]) -> Te
 // Screens a text with and without --held, and expects that to change nothing.
 fn expect_screened(text: Str, options: Str, kept: Str, held: Str, report: Str) {
   write_file("new", text)
-  before = files_of(2)
+  before = files_in("split")
   expect run_command("screen new{options}") == CommandResult { stdout: kept, stderr: report }
   expect run_command("screen new{options} --held") == CommandResult { stdout: held, stderr: report }
-  expect files_of(2) == before
+  expect files_in("split") == before
 }
 
 test "screen holds back a revisit, and add still takes it in" with scenarios {
@@ -867,10 +859,10 @@ const all_covered = "Labels: 2, with 0 missing from test and 0 from train\n"
 // Adds a text with --test, and expects this report from a dry run and then from the real one.
 fn expect_added_for_testing(text: Str, options: Str, report: Str) {
   write_file("new", text)
-  before = files_of(2)
+  before = files_in("split")
   expect output_of("add new --test{options} --dry-run")
     == "{report}This was a dry run, so nothing was saved.\n"
-  expect files_of(2) == before
+  expect files_in("split") == before
   expect output_of("add new --test{options}") == report
 }
 
@@ -882,8 +874,8 @@ test "--test puts a file's new records on the test list, and isn't remembered" w
       == "id,label\nb1,oak\nd1,orchid\nx1,oak\nx2,oak\nx3,orchid\nx4,oak\n"
     expect output_of("add new --test") == "Nothing is new, so no version was made.\n"
 
-    write_file("march", header + "m1,oak,p20,v20\nm2,oak,p21,v21\nm3,oak,p10,v22\n")
-    expect output_of("add march")
+    write_file("later", header + "m1,oak,p20,v20\nm2,oak,p21,v21\nm3,oak,p10,v22\n")
+    expect output_of("add later")
       == "Version 3: 7 train, 7 test (50.0%), 0 withdrawn\nNew records: 2 to train, 1 to test\n"
         + "{all_covered}No new leaks\n"
   })
@@ -914,22 +906,11 @@ test "a known record's new link withdraws it, even with --test" with scenarios {
   })
 }
 
-// Expects a text to be refused with --test, and nothing to be saved, not even a missing file.
-fn expect_refused_for_testing(text: Str, options: Str, message: Str) {
-  write_file("new", text)
-  remove_file("split/v1/leaks.csv")
-  before = files_of(3)
-  for dry_run in [" --dry-run", ""] {
-    expect run_command("add new --test{options}{dry_run}") == refusal(message)
-    expect files_of(3) == before
-  }
-}
-
 test "--test refuses a visit that has a training plant, until that's left out" with scenarios {
   with_january(() => {
-    expect_refused_for_testing(
+    expect_refused(
       checked + "x5,oak,p2,v10\n",
-      "",
+      " --test",
       "--test can't be used, as 3 new records are linked to training: x5 -[plant=p2]- a3; "
         + "leave x5 out, or correct the links",
     )
@@ -941,9 +922,9 @@ test "--test refuses a visit that has a training plant, until that's left out" w
 test "--test refuses a record that's linked to a withdrawn one" with scenarios {
   with_january(() => {
     _ = output_of("add feb")
-    expect_refused_for_testing(
+    expect_refused(
       header + "x1,oak,p3,v10\n",
-      "",
+      " --test",
       "--test can't be used, as 1 new record is linked to training: "
         + "x1 -[plant=p3]- b1 -[visit=v2]- e1; leave x1 out, or correct the links",
     )
@@ -952,9 +933,9 @@ test "--test refuses a record that's linked to a withdrawn one" with scenarios {
 
 test "--test refuses a new label, until it has been trained on" with scenarios {
   with_january(() => {
-    expect_refused_for_testing(
+    expect_refused(
       checked + "x5,fern,p13,v10\n",
-      "",
+      " --test",
       "--test would leave 1 label with nothing to train on, starting with 'fern' on x5; "
         + "leave that label's records out, or train on others first",
     )
@@ -975,9 +956,9 @@ test "--test can't start a split, where no label is trained on" with scenarios {
 test "--test goes by a new link column too" with scenarios {
   with_january(() => {
     known = january_with_hash("ff00", "")
-    expect_refused_for_testing(
+    expect_refused(
       known + "x1,oak,,,FF00\n",
-      " --link hash",
+      " --test --link hash",
       "--test can't be used, as 1 new record is linked to training: x1 -[hash=ff00]- c1; "
         + "leave x1 out, or correct the links",
     )
@@ -1004,20 +985,12 @@ test "--test is in the help, and is a wrong command line with --trained" with sc
   })
 }
 
-// Expects these rows to be refused, and nothing to be saved.
-fn expect_rows_refused(rows: Str, options: Str, message: Str) {
-  write_file("new", header + rows)
-  before = files_of(2)
-  expect run_command("add new{options}") == refusal(message)
-  expect files_of(2) == before
-}
-
 const same_way = "write it the same way each time"
 
 test "a Turkish visit in capitals isn't taken for another" with scenarios {
   with_split(header + "a,oak,p1,Ayd\u{131}n-1\n", () => {
-    expect_rows_refused(
-      "x,oak,p2,AYDIN-1\n",
+    expect_refused(
+      header + "x,oak,p2,AYDIN-1\n",
       "",
       "line 2: the visit 'aydin-1' is another spelling of 'ayd\u{131}n-1'; {same_way}",
     )
@@ -1029,7 +1002,7 @@ test "an invisible character doesn't make another plant or picture" with scenari
     ("z1,oak,p1\u{200b},v2\n", "", "the plant 'p1<U+200B>' is another spelling of 'p1'"),
     ("\u{feff}a1,oak,,\n", " --test", "the id '<U+FEFF>a1' is another spelling of 'a1'"),
   )
-  with_january(() => expect_rows_refused(row, options, "line 2: {reason}; {same_way}"))
+  with_january(() => expect_refused(header + row, options, "line 2: {reason}; {same_way}"))
 }
 
 // An earlier release took these for two visits: a is trained on, and x is tested.
@@ -1057,22 +1030,15 @@ test "two spellings in an earlier release's ledger are accepted, and link as bef
   })
 }
 
-// The name and text of each file that a split has, as far as version 4.
-fn copy_of(folder: Str) -> List<(Text, Text)> {
-  var names: List<Text> = ["ledger.json"]
-  for version in 1..=4 { names.extend(version_files.map(name => "v{version}/{name}")) }
-  names.filter_map(name => (name, try read_file("{folder}/{name}")))
-}
-
-fn paste(folder: Str, files: [(Text, Text)]) {
-  for (name, text) in files { write_file("{folder}/{name}", text) }
+fn paste(folder: Str, files: [(Text, List<u8>)]) {
+  for (name, bytes) in files { write_file("{folder}/{name}", bytes) }
 }
 
 // Starts a split in this folder, adds these files to it, and returns a copy of it.
-fn split_of(folder: Str, months: [Str]) -> List<(Text, Text)> {
+fn split_of(folder: Str, months: [Str]) -> List<(Text, List<u8>)> {
   _ = output_of("-d {folder} init --link plant --link visit")
   for month in months { _ = output_of("-d {folder} add {month}") }
-  copy_of(folder)
+  files_in(folder)
 }
 
 const split_changed = "this command has stopped, as the split changed while it ran: run it again"
@@ -1091,7 +1057,7 @@ test "a version that's copied in while add runs is left alone" with scenarios {
 
     expect process.wait_for_exit(1m) == 1
     expect (process.stdout(), process.stderr()) == ("", "unseen: {split_changed}\n")
-    expect copy_of("split") == copied
+    expect files_in("split") == copied
     expect output_of("add oaks").starts_with("Version 3: ")
     expect output_of("list 3 withdrawn") == "id,label\nb1,oak\n"
   })
@@ -1100,7 +1066,7 @@ test "a version that's copied in while add runs is left alone" with scenarios {
 // What may be copied over a split of January and February.
 type Copied = ahead | just_its_ledger | just_its_folder | another_february | the_same
 
-fn Copied.files(self) -> List<(Text, Text)> {
+fn Copied.files(self) -> List<(Text, List<u8>)> {
   match self {
     :ahead => split_of("other", ["jan", "feb", "march"])
     :just_its_ledger => Copied.ahead.files().filter(file => file.0 == "ledger.json")
@@ -1126,8 +1092,8 @@ test "whatever is copied in before add touches the disk, it's built on or left a
       split_of("ours", ["jan", "feb"]).filter(file => is_finished or not file.0.starts_with("v2/"))
     copied = kind.files()
     paste("first", ours + copied)
-    untouched = copy_of("first")
-    as_if_first = (run_command("-d first add april"), copy_of("first"))
+    untouched = files_in("first")
+    as_if_first = (run_command("-d first add april"), files_in("first"))
 
     var operation = 1, was_refused = false
     loop {
@@ -1146,8 +1112,8 @@ test "whatever is copied in before add touches the disk, it's built on or left a
       )
 
       if is_in_time != true { break }
-      if (outcome, copy_of(folder)) != as_if_first {
-        expect kind != :the_same and copy_of(folder) == untouched
+      if (outcome, files_in(folder)) != as_if_first {
+        expect kind != :the_same and files_in(folder) == untouched
         expect outcome == refusal(split_changed)
         was_refused = true
       }
@@ -1197,7 +1163,7 @@ test "whichever call on the disk fails, every withdrawal is told" with scenarios
     var has_failed = false
     main_host().edit_disk(disk => has_failed = replace(edit disk.failing_calls, []).is_empty())
     if calls == 240 { expect not has_failed }  // So no call was left out.
-    expect tells_of(first, "b1") or copy_of("split") == ours
+    expect tells_of(first, "b1") or files_in("split") == ours
 
     second = run_command("add april")
     expect second.exit_code == 0 and (tells_of(first, "b1") or tells_of(second, "b1"))
