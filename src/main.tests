@@ -7,10 +7,10 @@ import server/scenarios {
 import ./dataset
 import ./links
 
-const header = "id,label,plant,visit\n"
+pub const header = "id,label,plant,visit\n"
 
 // The README's first month. b1 and d1 are tested, and the rest are in training.
-const january = header
+pub const january = header
   + "a1,oak,p1,v1\na2,oak,p1,v1\na3,oak,p2,v1\nb1,oak,p3,v2\n"
   + "c1,orchid,p4,v3\nc2,orchid,p4,v3\nd1,orchid,p5,v4\n"
 
@@ -26,7 +26,7 @@ const march = header + "h1,orchid,p5,v3\n"
 // i1 has no link to any of the others.
 const april = header + "i1,oak,p9,v9\n"
 
-fn with_tool(scene: fn()) {
+pub fn with_tool(scene: fn()) {
   files: List<(Str, [u8])> = [
     ("jan", january),
     ("feb", february),
@@ -36,7 +36,7 @@ fn with_tool(scene: fn()) {
   scenarios.run(main, autostart: false, files: files, scene)
 }
 
-fn output_of(command: Str) -> Text {
+pub fn output_of(command: Str) -> Text {
   outcome = run_command(command)
   expect (outcome.exit_code, outcome.stderr) == (0, "")
   outcome.stdout
@@ -52,7 +52,7 @@ fn with_split(text: Str, scene: fn()) {
   })
 }
 
-fn with_january(scene: fn()) { with_split(january, scene) }
+pub fn with_january(scene: fn()) { with_split(january, scene) }
 
 fn refusal(message: Str) -> CommandResult {
   CommandResult { exit_code: 1, stderr: "unseen: {message}\n" }
@@ -61,7 +61,7 @@ fn refusal(message: Str) -> CommandResult {
 const version_files: List<Text> = ["train.csv", "test.csv", "withdrawn.csv", "leaks.csv"]
 
 // The name and bytes of each file that a split has, as far as version 4.
-fn files_in(folder: Str) -> List<(Text, List<u8>)> {
+pub fn files_in(folder: Str) -> List<(Text, List<u8>)> {
   var names: List<Text> = ["ledger.json"]
   for version in 1..=4 { names.extend(version_files.map(name => "v{version}/{name}")) }
   names.filter_map(name => (name, try read_file_bytes("{folder}/{name}")))
@@ -69,7 +69,7 @@ fn files_in(folder: Str) -> List<(Text, List<u8>)> {
 
 // Expects `add` to refuse a text, in a dry run and a real one, and not even to write a missing
 // file.
-fn expect_refused(text: Str, options: Str, message: Str) {
+pub fn expect_refused(text: Str, options: Str, message: Str) {
   write_file("new", text)
   remove_file("split/v1/leaks.csv")
   before = files_in("split")
@@ -249,7 +249,7 @@ test "what earlier models were trained on stays in training" with scenarios {
 }
 
 // Describes January's records again, with this hash for c1 and d1 and none for the others.
-fn january_with_hash(c1: Str, d1: Str) -> Text {
+pub fn january_with_hash(c1: Str, d1: Str) -> Text {
   "id,label,plant,visit,hash\na1,oak,,,\na2,oak,,,\na3,oak,,,\nb1,oak,,,\n"
     + "c1,orchid,,,{c1}\nc2,orchid,,,\nd1,orchid,,,{d1}\n"
 }
@@ -692,296 +692,6 @@ test "a damaged link is noticed, though the lists are still right" with scenario
 
     expect read_file("split/ledger.json") == edited
     expect read_file("split/v1/test.csv") == output_of("list 1 test")
-  })
-}
-
-fn screening_report(spared: Int, remaining: Int, kept: Int, chains: [Str]) -> Text {
-  "Test records spared: {spared}\nNew leaks that remain: {remaining}\nRecords kept: {kept}\n"
-    + "Records held back: {chains.size}\n"
-    + chains.map(chain => "  {chain}\n").join("")
-}
-
-// Screens a text with and without --held, and expects that to change nothing.
-fn expect_screened(text: Str, options: Str, kept: Str, held: Str, report: Str) {
-  write_file("new", text)
-  before = files_in("split")
-  expect run_command("screen new{options}") == CommandResult { stdout: kept, stderr: report }
-  expect run_command("screen new{options} --held") == CommandResult { stdout: held, stderr: report }
-  expect files_in("split") == before
-}
-
-test "screen holds back a revisit, and add still takes it in" with scenarios {
-  with_january(() => {
-    chain = "b1 -[visit=v2]- e1 -[plant=p2]- a3"
-    (kept, held) = ("f1,oak,p6,v5\n", "e1,oak,p2,v2\n")
-    report = screening_report(1, 0, 1, [chain])
-    expect_screened(header + held + kept, "", header + kept, header + held, report)
-    expect output_of("add new")
-      == "Version 2: 6 train, 2 test (25.0%), 1 withdrawn\nNew records: 1 to train, 1 to test\n"
-        + "Labels: 2, with 0 missing from test and 0 from train\n"
-        + "New leaks: 1 test record withdrawn\n  {chain}\n"
-  })
-}
-
-test "screen keeps an export's columns and cells" with scenarios {
-  with_january(() => {
-    names = "Visit,ID,path,Plant,Label"
-    expect_screened(
-      "\u{feff}{names}\r\nv5,e1,\"img/e1.jpg\",P3,oak\r\nv6,e4,\"img/e4, left.jpg\",p3,oak\r\n"
-        + "V5,e3,\"img/e3.jpg\",p6,oak\r\n,,,,\r\nv5,e2,img/e2.jpg,P2,oak\r\n",
-      "",
-      "{names}\nv6,e4,\"img/e4, left.jpg\",p3,oak\nV5,e3,img/e3.jpg,p6,oak\nv5,e2,img/e2.jpg,P2,oak\n",
-      "{names}\nv5,e1,img/e1.jpg,P3,oak\n",
-      screening_report(1, 0, 3, ["b1 -[plant=p3]- e1 -[visit=v5]- e2 -[plant=p2]- a3"]),
-    )
-  })
-}
-
-test "screen judges a record on all its rows, and holds it back whole" with scenarios {
-  with_january(() => {
-    (first, last) = ("g1,oak,p7,v7\n", "g1,oak,p3,v7\n")
-    kept = "g2,oak,p7,v8\ng3,oak,p2,v8\ng4,orchid,p5,v7\n"
-    chain = "b1 -[plant=p3]- g1 -[plant=p7]- g2 -[visit=v8]- g3 -[plant=p2]- a3"
-    report = screening_report(2, 0, 3, [chain])
-    expect_screened(header + first + kept + last, "", header + kept, header + first + last, report)
-  })
-}
-
-test "screen keeps a known record, and the leak that it shows" with scenarios {
-  with_january(() => {
-    expect_screened(
-      header + "h1,oak,p3,v1\nh2,orchid,p5,v2\nb1,oak,p2,v2\n",
-      "",
-      header + "h1,oak,p3,v1\nb1,oak,p2,v2\n",
-      header + "h2,orchid,p5,v2\n",
-      screening_report(1, 1, 2, ["d1 -[plant=p5]- h2 -[visit=v2]- b1 -[plant=p2]- a3"]),
-    )
-  })
-}
-
-test "screen takes a new link column and corrected labels" with scenarios {
-  with_january(() => {
-    names = "id,label,plant,visit,hash\n"
-    known = "a1,oak,p1,v1,h1\na2,oak,p1,v1,h2\na3,beech,p2,v1,h3\nb1,oak,p3,v2,h4\n"
-      + "c1,orchid,p4,v3,h5\nc2,orchid,p4,v3,h6\nd1,orchid,p5,v4,h7\n"
-    (held, kept) = ("k1,oak,,v1,h4\n", "k2,orchid,,v9,h7\n")
-    report = screening_report(1, 0, 8, ["b1 -[hash=h4]- k1 -[visit=v1]- a1"])
-    options = " --link hash --relabel"
-    expect_screened(
-      names + known + held + kept,
-      options,
-      names + known + kept,
-      names + held,
-      report,
-    )
-  })
-}
-
-test "screen prints the header if there are no rows, and needs no version" with scenarios {
-  with_tool(() => {
-    _ = output_of("init --link plant --link visit")
-    expect_screened(header, "", header, header, screening_report(0, 0, 0, []))
-    expect_screened(january, "", january, header, screening_report(0, 0, 7, []))
-  })
-}
-
-test "screen prints every chain, and none can drive the terminal" with scenarios {
-  with_january(() => {
-    rows = header + List.filled_by(12, at => "\"\u{1b}[1m\n{at + 10}\",oak,p2,v2\n").join("")
-    chains =
-      List.filled_by(12, at => "b1 -[visit=v2]- \u{fffd}[1m\u{fffd}{at + 10} -[plant=p2]- a3")
-    report = screening_report(1, 0, 0, chains.map(chain => chain[..]))
-    expect_screened(rows, "", header, rows, report)
-  })
-}
-
-fn expect_refused_as_dry_run(arguments: Str, reason: Str) {
-  refused = run_command("add {arguments} --dry-run")
-  expect (refused.exit_code, refused.stdout) == (1, "") and refused.stderr.contains(reason)
-  for held in ["", " --held"] { expect run_command("screen {arguments}{held}") == refused }
-}
-
-test "screen refuses the files that a dry run does, even for a held-back row" with scenarios {
-  with_january(() => {
-    for (rows, reason) in [
-      ("e1,oak,NA,v2\n", "line 4: 'NA' would link"),
-      ("e1,elm,,\n", "line 4: e1 is labeled 'elm' here"),
-      ("e1,oak,1,\ne1,oak,01,\n", "another spelling"),
-      ("e1,oak\n", "line 4: "),
-      ("a1,elm,,\n", "use --relabel"),
-      ("id,label,plant,visit\n", "second header"),
-    ] {
-      write_file("new", header + "f1,oak,p6,v5\ne1,oak,p2,v2\n{rows}")
-      expect_refused_as_dry_run("new", reason)
-    }
-
-    write_file("new", "id,label,plant,visit,hash\ne1,oak,p2,v2,\n")
-    expect_refused_as_dry_run("new --link hash", "missing 7 records")
-    expect_refused_as_dry_run("feb --link hash", "no column called 'hash'")
-    expect_refused_as_dry_run("none", "no such file")
-  })
-}
-
-test "screen refuses the splits that a dry run does" with scenarios {
-  with_january(() => {
-    expect_refused_as_dry_run("feb -d x", "no split in x")
-    expect_refused_as_dry_run("feb -d jan", "folder")
-    write_file("split/v7/train.csv", "id,label\n")
-    expect_refused_as_dry_run("feb", "older than the folder v7")
-    saved = read_file("split/ledger.json") else panic("January is saved")
-    write_file("split/ledger.json", saved.replace(`"value":"p2"`, `"value":"p9"`))
-    expect_refused_as_dry_run("feb", "changed since it was saved")
-  })
-}
-
-test "screen refuses an unsealed ledger's earlier damage when a dry run does" with scenarios {
-  with_january(() => {
-    _ = output_of("add feb")
-    saved = read_file("split/ledger.json") else panic("February is saved")
-    unsealed = saved.replace(`"stet_version":2,`, "").cut_text(`,"seal"`).0 + "}"
-    write_file("split/ledger.json", unsealed.replace(`"checksums":["`, `"checksums":["0`))
-    expect_refused_as_dry_run("feb", "version 1 don't match")
-  })
-}
-
-test "screen doesn't write a version's missing files" with scenarios {
-  with_january(() => {
-    remove_file("split/v1/leaks.csv")
-    expect_screened(january, "", january, header, screening_report(0, 0, 7, []))
-  })
-}
-
-// Four new pictures, which have no link to January's.
-const checked = header + "x4,oak,p12,v12\nx1,oak,p10,v10\nx2,oak,p10,v10\nx3,orchid,p11,v11\n"
-
-const all_covered = "Labels: 2, with 0 missing from test and 0 from train\n"
-
-// Adds a text with --test, and expects this report from a dry run and then from the real one.
-fn expect_added_for_testing(text: Str, options: Str, report: Str) {
-  write_file("new", text)
-  before = files_in("split")
-  expect output_of("add new --test{options} --dry-run")
-    == "{report}This was a dry run, so nothing was saved.\n"
-  expect files_in("split") == before
-  expect output_of("add new --test{options}") == report
-}
-
-test "--test puts a file's new records on the test list, and isn't remembered" with scenarios {
-  with_january(() => {
-    report = "Version 2: 5 train, 6 test (54.5%), 0 withdrawn\nNew records: 0 to train, 4 to test\n"
-    expect_added_for_testing(checked, "", "{report}{all_covered}No new leaks\n")
-    expect output_of("list 2 test")
-      == "id,label\nb1,oak\nd1,orchid\nx1,oak\nx2,oak\nx3,orchid\nx4,oak\n"
-    expect output_of("add new --test") == "Nothing is new, so no version was made.\n"
-
-    write_file("later", header + "m1,oak,p20,v20\nm2,oak,p21,v21\nm3,oak,p10,v22\n")
-    expect output_of("add later")
-      == "Version 3: 7 train, 7 test (50.0%), 0 withdrawn\nNew records: 2 to train, 1 to test\n"
-        + "{all_covered}No new leaks\n"
-  })
-}
-
-test "--test leaves an export's known records where they are" with scenarios {
-  with_january(() => {
-    expect_added_for_testing(
-      header
-        + "a1,oak,p1,v1\na2,oak,p1,v1\na3,orchid,p2,v1\nb1,oak,p3,v2\nc1,orchid,p4,v3\n"
-        + "c2,orchid,p4,v3\nd1,orchid,p5,v4\ny1,oak,p3,v13\ny2,orchid,p14,v14\n",
-      " --relabel",
-      "Version 2: 5 train, 4 test (44.4%), 0 withdrawn\nNew records: 0 to train, 2 to test\n"
-        + "Labels corrected: 1\n{all_covered}No new leaks\n",
-    )
-  })
-}
-
-test "a known record's new link withdraws it, even with --test" with scenarios {
-  with_january(() => {
-    expect_added_for_testing(
-      header + "b1,oak,p2,v2\nz1,oak,p30,v30\nz2,oak,p31,v31\nz3,orchid,p32,v32\n",
-      "",
-      "Version 2: 5 train, 4 test (44.4%), 1 withdrawn\nNew records: 0 to train, 3 to test\n"
-        + "New link values on known records: 1\n{all_covered}"
-        + "New leaks: 1 test record withdrawn\n  b1 -[plant=p2]- a3\n",
-    )
-  })
-}
-
-test "--test refuses a visit that has a training plant, until that's left out" with scenarios {
-  with_january(() => {
-    expect_refused(
-      checked + "x5,oak,p2,v10\n",
-      " --test",
-      "--test can't be used, as 3 new records are linked to training: x5 -[plant=p2]- a3; "
-        + "leave x5 out, or correct the links",
-    )
-    write_file("new", checked)
-    expect output_of("add new --test").contains("New records: 0 to train, 4 to test\n")
-  })
-}
-
-test "--test refuses a record that's linked to a withdrawn one" with scenarios {
-  with_january(() => {
-    _ = output_of("add feb")
-    expect_refused(
-      header + "x1,oak,p3,v10\n",
-      " --test",
-      "--test can't be used, as 1 new record is linked to training: "
-        + "x1 -[plant=p3]- b1 -[visit=v2]- e1; leave x1 out, or correct the links",
-    )
-  })
-}
-
-test "--test refuses a new label, until it has been trained on" with scenarios {
-  with_january(() => {
-    expect_refused(
-      checked + "x5,fern,p13,v10\n",
-      " --test",
-      "--test would leave 1 label with nothing to train on, starting with 'fern' on x5; "
-        + "leave that label's records out, or train on others first",
-    )
-    _ = output_of("add feb")
-    expect output_of("add new --test").contains("New records: 0 to train, 5 to test\n")
-  })
-}
-
-test "--test can't start a split, where no label is trained on" with scenarios {
-  with_tool(() => {
-    _ = output_of("init --link plant --link visit")
-    outcome = run_command("add jan --test")
-    expect outcome.exit_code == 1 and outcome.stderr.contains("2 labels with nothing to train on")
-    expect output_of("status").starts_with("No versions yet")
-  })
-}
-
-test "--test goes by a new link column too" with scenarios {
-  with_january(() => {
-    known = january_with_hash("ff00", "")
-    expect_refused(
-      known + "x1,oak,,,FF00\n",
-      " --test --link hash",
-      "--test can't be used, as 1 new record is linked to training: x1 -[hash=ff00]- c1; "
-        + "leave x1 out, or correct the links",
-    )
-    write_file("new", known + "x1,oak,,,ff01\n")
-    expect output_of("add new --test --link hash").contains("New records: 0 to train, 1 to test\n")
-  })
-}
-
-test "what --test refuses can't drive the terminal" with scenarios {
-  with_january(() => {
-    write_file("odd", header + "\u{1b}[2J,\u{1b}[2J,{each("p1", "")},\n")
-    outcome = run_command("add odd --test")
-    expect outcome.exit_code == 1 and outcome.stderr.starts_with("unseen: --test ")
-    expect not outcome.stderr.contains("\u{1b}")
-  })
-}
-
-test "--test is in the help, and is a wrong command line with --trained" with scenarios {
-  with_january(() => {
-    expect output_of("add --help").contains("\n  --test ")
-    outcome = run_command("add feb {each("--test --trained", "--trained --test")}")
-    expect (outcome.exit_code, outcome.stdout) == (2, "")
-    expect outcome.stderr.contains("--test and --trained")
   })
 }
 
