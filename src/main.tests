@@ -1,8 +1,6 @@
 // These tests run the real main on a simulated machine.
-import sim
 import server/scenarios {
-  CommandResult, check_all_or_nothing, check_concurrent, main_host, read_file, read_file_bytes,
-  remove_file, run_command, set_disk_fault, start_command, wait, wait_for, write_file,
+  CommandResult, read_file, read_file_bytes, remove_file, run_command, start_command, write_file,
 }
 import ./dataset
 import ./links
@@ -15,7 +13,7 @@ pub const january = header
   + "c1,orchid,p4,v3\nc2,orchid,p4,v3\nd1,orchid,p5,v4\n"
 
 // A row for a second picture of b1's plant, which is tested and withdrawn along with it.
-const b2 = "b2,oak,p3,v0\n"
+pub const b2 = "b2,oak,p3,v0\n"
 
 // e1 is a picture of a training plant on b1's visit, so it withdraws b1.
 const february = header + "e1,oak,p2,v2\nf1,oak,p6,v5\ng1,fern,p7,v7\n"
@@ -43,7 +41,7 @@ pub fn output_of(command: Str) -> Text {
 }
 
 // Starts a split whose first version is made from this text.
-fn with_split(text: Str, scene: fn()) {
+pub fn with_split(text: Str, scene: fn()) {
   with_tool(() => {
     write_file("first", text)
     _ = output_of("init --link plant --link visit")
@@ -54,11 +52,11 @@ fn with_split(text: Str, scene: fn()) {
 
 pub fn with_january(scene: fn()) { with_split(january, scene) }
 
-fn refusal(message: Str) -> CommandResult {
+pub fn refusal(message: Str) -> CommandResult {
   CommandResult { exit_code: 1, stderr: "unseen: {message}\n" }
 }
 
-const version_files: List<Text> = ["train.csv", "test.csv", "withdrawn.csv", "leaks.csv"]
+pub const version_files: List<Text> = ["train.csv", "test.csv", "withdrawn.csv", "leaks.csv"]
 
 // The name and bytes of each file that a split has, as far as version 4.
 pub fn files_in(folder: Str) -> List<(Text, List<u8>)> {
@@ -440,83 +438,6 @@ test "a reader that goes away ends the tool with 141" with scenarios {
   })
 }
 
-const reads: List<Text> = [
-  "list 1 test", "list 2 train", "list 2 test", "list 3 train", "list 3 test",
-]
-
-test "whatever fails, a version is made whole or not at all" with scenarios {
-  set_time_limit(120s)
-  with_january(() => check_all_or_nothing("add feb", reads: reads))
-}
-
-test "whatever fails, a split is started or not" with scenarios {
-  with_tool(() => check_all_or_nothing("init --link plant", reads: ["status"]))
-}
-
-test "two commands at once act as if one ran after the other" with scenarios {
-  set_time_limit(120s)
-  (first, second) = each(
-    ("add feb", "add feb"),
-    ("add feb", "add revisit"),
-    ("add checked --test", "add revisit"),
-    ("add feb", "list 2 test"),
-    ("list 2 test", "add feb"),
-    ("status", "add feb"),
-    ("screen feb", "add feb"),
-    ("compare 1 1", "add feb"),
-    ("-d new init --link plant", "-d new init --link visit"),
-  )
-  with_january(() => {
-    write_file("revisit", header + "h1,oak,p6,v1\n")
-    write_file("checked", header + "x1,oak,p6,v9\n")
-    check_concurrent(first, second)
-  })
-}
-
-test "the next add writes a version's missing files, and reports its leaks" with scenarios {
-  with_split(january + b2, () => {
-    _ = output_of("add feb")
-    path = "split/v2/{each("train", "test", "withdrawn", "leaks")}.csv"
-    written = read_file(path)
-    main_host().edit_disk(disk => _ = disk.files.swap_remove(path))
-    _ = output_of("add feb --dry-run")
-    expect read_file(path) is none
-    expect output_of("add feb").starts_with("Wrote the missing files of version 2\nNew leaks: 2")
-    expect read_file(path) == written
-  })
-}
-
-test "an add with new records first finishes a version whose folder is gone" with scenarios {
-  with_split(header + "a1,oak,p1,v1\na2,oak,p1,v1\nb1,oak,p2,v2\n", () => {
-    write_file("second", header + "e1,oak,p1,v2\n")
-    write_file("third", header + "f1,oak,p3,v3\n")
-    _ = output_of("add second")
-    written = version_files.map(name => read_file("split/v2/{name}"))
-    for name in version_files { remove_file("split/v2/{name}") }
-    remove_file("split/v2")
-    expect output_of("add third")
-      == "Wrote the missing files of version 2\nNew leaks: 1 test record withdrawn\n"
-        + "  b1 -[visit=v2]- e1 -[plant=p1]- a1\n"
-        + "Version 3: 3 train, 1 test (25.0%), 1 withdrawn\nNew records: 0 to train, 1 to test\n"
-        + "Labels: 1, with 0 missing from test and 0 from train\nNo new leaks\n"
-    expect version_files.map(name => read_file("split/v2/{name}")) == written
-    expect files_in("split").size == 1 + 3 * version_files.size
-  })
-}
-
-test "an add whose report was lost tells of its leaks when it's run again" with scenarios {
-  with_split(january + b2, () => {
-    process = start_command("add feb")
-    process.close_output()
-    expect process.wait_for_exit(1m) == 141
-    expect output_of("add feb")
-      == "Nothing is new, so no version was made.\n"
-        + "Leaks that version 2 found: 2 test records withdrawn\n"
-        + "  b1 -[visit=v2]- e1 -[plant=p2]- a3\n"
-        + "  b2 -[plant=p3]- b1 -[visit=v2]- e1 -[plant=p2]- a3\n"
-  })
-}
-
 test "a ledger that has forgotten a version isn't added to" with scenarios {
   with_january(() => {
     backup = read_file("split/ledger.json") else panic("January is saved")
@@ -740,168 +661,19 @@ test "two spellings in an earlier release's ledger are accepted, and link as bef
   })
 }
 
-fn paste(folder: Str, files: [(Text, List<u8>)]) {
+pub fn paste(folder: Str, files: [(Text, List<u8>)]) {
   for (name, bytes) in files { write_file("{folder}/{name}", bytes) }
 }
 
 // Starts a split in this folder, adds these files to it, and returns a copy of it.
-fn split_of(folder: Str, months: [Str]) -> List<(Text, List<u8>)> {
+pub fn split_of(folder: Str, months: [Str]) -> List<(Text, List<u8>)> {
   _ = output_of("-d {folder} init --link plant --link visit")
   for month in months { _ = output_of("-d {folder} add {month}") }
   files_in(folder)
 }
 
-const split_changed = "this command has stopped, as the split changed while it ran: run it again"
-
-test "a version that's copied in while add runs is left alone" with scenarios {
-  with_january(() => {
-    copied = split_of("other", ["jan", "feb"])
-    write_file("oaks", header + "r0,oak,q0,w0\n")
-
-    // This holds it up once it has read the ledger.
-    set_disk_fault(:stalled("split/v1/train.csv"))
-    process = start_command("add oaks")
-    wait(1s)
-    paste("split", copied.filter(file => not file.0.starts_with("v1/")))
-    set_disk_fault(:ok)
-
-    expect process.wait_for_exit(1m) == 1
-    expect (process.stdout(), process.stderr()) == ("", "unseen: {split_changed}\n")
-    expect files_in("split") == copied
-    expect output_of("add oaks").starts_with("Version 3: ")
-    expect output_of("list 3 withdrawn") == "id,label\nb1,oak\n"
-  })
-}
-
-// What may be copied over a split of January and February.
-type Copied = ahead | just_its_ledger | just_its_folder | another_february | the_same
-
-fn Copied.files(self) -> List<(Text, List<u8>)> {
-  match self {
-    :ahead => split_of("other", ["jan", "feb", "march"])
-    :just_its_ledger => Copied.ahead.files().filter(file => file.0 == "ledger.json")
-    :just_its_folder => Copied.ahead.files().filter(file => file.0.starts_with("v3/"))
-    :another_february => split_of("other", ["jan", "march"])
-    :the_same => split_of("other", ["jan", "feb"])
-  }
-}
-
-fn changes_tried() -> Int {
-  var count = 0
-  main_host().edit_disk(disk => count = disk.changes_tried)
-  count
-}
-
-// The first thing that `add` does to the disk is a sync, once it has planned the version.
-test "whatever is copied in before add touches the disk, it's built on or left alone"
-    with scenarios {
-  set_time_limit(120s)
-  (kind, is_finished) = (each(Copied.all), each(true, false))
-  with_tool(() => {
-    ours =
-      split_of("ours", ["jan", "feb"]).filter(file => is_finished or not file.0.starts_with("v2/"))
-    copied = kind.files()
-    paste("first", ours + copied)
-    untouched = files_in("first")
-    as_if_first = (run_command("-d first add april"), files_in("first"))
-
-    var operation = 1, was_refused = false
-    loop {
-      folder = "s{operation}"
-      paste(folder, ours)
-      start = changes_tried()
-      (outcome, is_in_time) = sim.pause_at_file_operation(
-        operation,
-        1m,
-        () => run_command("-d {folder} add april"),
-        _ => {
-          is_early = changes_tried() == start
-          paste(folder, copied)
-          is_early
-        },
-      )
-
-      if is_in_time != true { break }
-      if (outcome, files_in(folder)) != as_if_first {
-        expect kind != :the_same and files_in(folder) == untouched
-        expect outcome == refusal(split_changed)
-        was_refused = true
-      }
-
-      operation += 1
-    }
-
-    expect was_refused == (kind != :the_same)
-  })
-}
-
-const b1_withdrawn = "1 test record withdrawn\n  b1 -[visit=v2]- e1 -[plant=p2]- a3\n"
-
-// A split as if the run that added February had stopped once it saved the ledger.
-fn with_unwritten_february(scene: fn()) {
-  with_january(() => {
-    _ = output_of("add feb")
-    for name in version_files { remove_file("split/v2/{name}") }
-    remove_file("split/v2")
-    scene()
-  })
-}
-
-test "an add that writes missing files tells of their leaks, though it then fails" with scenarios {
-  with_unwritten_february(() => {
-    main_host().edit_disk(disk => disk.max_file_size = 1024)
-    outcome = run_command("add april")
-    expect outcome.exit_code == 1 and outcome.stderr.contains("ledger.json")
-    expect read_file("split/v2/leaks.csv") is not none
-    expect outcome.stdout == "Wrote the missing files of version 2\nNew leaks: {b1_withdrawn}"
-  })
-}
-
-fn tells_of(outcome: CommandResult, id: Str) -> Bool {
-  (outcome.stdout + outcome.stderr).contains("withdrawn\n  {id} -[")
-}
-
-// February withdraws b1 and March d1. The next file is another, so it has no reason to repeat them.
-test "whichever call on the disk fails, every withdrawal is told" with scenarios {
-  set_time_limit(120s)
-  (missing, calls) = (each("v2/", "v2/train.csv", "v2/leaks.csv"), each(0..=240))
-  with_tool(() => {
-    ours = split_of("ours", ["jan", "feb"]).filter(file => not file.0.starts_with(missing))
-    paste("split", ours)
-    main_host().edit_disk(disk => disk.failing_calls = [calls])
-    first = run_command("add march")
-    var has_failed = false
-    main_host().edit_disk(disk => has_failed = replace(edit disk.failing_calls, []).is_empty())
-    if calls == 240 { expect not has_failed }  // So no call was left out.
-    expect tells_of(first, "b1") or files_in("split") == ours
-
-    second = run_command("add april")
-    expect second.exit_code == 0 and (tells_of(first, "b1") or tells_of(second, "b1"))
-    is_withdrawn = read_file("split/v3/withdrawn.csv")?.contains("d1") == true
-    expect is_withdrawn == (tells_of(first, "d1") or tells_of(second, "d1"))
-  })
-}
-
-test "missing files' leaks are told on standard error if the output is closed" with scenarios {
-  with_unwritten_february(() => {
-    process = start_command("add april")
-    process.close_output()
-    expect process.wait_for_exit(1m) == 141
-    expect process.stderr().contains(b1_withdrawn)
-  })
-}
-
-test "missing files' leaks are told, though the split then changes" with scenarios {
-  with_unwritten_february(() => {
-    set_disk_fault(:slow(1s))
-    process = start_command("add april")
-    wait_for(1m, () => read_file("split/v2/train.csv") is not none)
-    write_file("split/v3/train.csv", "id,label\n")
-    set_disk_fault(:ok)
-    expect process.wait_for_exit(1m) == 1 and process.stderr() == "unseen: {split_changed}\n"
-    expect process.stdout().ends_with(b1_withdrawn)
-  })
-}
+pub const split_changed =
+  "this command has stopped, as the split changed while it ran: run it again"
 
 test "a label of two records chooses before one of a hundred, whatever its name" with scenarios {
   common = each("ash", "willow")
