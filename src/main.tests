@@ -2,8 +2,6 @@
 import server/scenarios {
   CommandResult, read_file, read_file_bytes, remove_file, run_command, start_command, write_file,
 }
-import ./dataset
-import ./links
 
 pub const header = "id,label,plant,visit\n"
 
@@ -16,7 +14,7 @@ pub const january = header
 pub const b2 = "b2,oak,p3,v0\n"
 
 // e1 is a picture of a training plant on b1's visit, so it withdraws b1.
-const february = header + "e1,oak,p2,v2\nf1,oak,p6,v5\ng1,fern,p7,v7\n"
+pub const february = header + "e1,oak,p2,v2\nf1,oak,p6,v5\ng1,fern,p7,v7\n"
 
 // h1 is a picture of d1's plant on a training visit, so it withdraws d1.
 const march = header + "h1,orchid,p5,v3\n"
@@ -316,13 +314,6 @@ test "adding a file again makes no version" with scenarios {
   })
 }
 
-test "columns that aren't used are named" with scenarios {
-  with_tool(() => {
-    _ = output_of("init --link plant")
-    expect output_of("add jan").contains("\nColumns that don't link records: visit\n")
-  })
-}
-
 test "what's refused changes nothing" with scenarios {
   with_january(() => {
     saved = read_file("split/ledger.json")
@@ -339,77 +330,6 @@ test "what's refused changes nothing" with scenarios {
     }
 
     expect read_file("split/ledger.json") == saved
-  })
-}
-
-test "two files that were joined with their headers are refused" with scenarios {
-  with_january(() => {
-    // Read by the first header, x's plant and visit would be swapped, and it would have no links.
-    write_file("both", february + "id,label,visit,plant\nx,oak,v1,p1\n")
-    expect run_command("add both")
-      == refusal("line 5: this is a second header; add each file by itself")
-  })
-}
-
-test "a spreadsheet's failed lookups don't cost the test set" with scenarios {
-  with_january(() => {
-    write_file("sheet", header + "x,oak,p1,#N/A\ny,oak,p3,#N/A\nz,orchid,p5,#N/A\n")
-    expect run_command("add sheet") == refusal(
-      "line 2: '#N/A' would link every record whose visit is unknown; leave the cell empty"
-    )
-  })
-}
-
-test "another language's spreadsheet error, or an invisible cell, costs no test record"
-    with scenarios {
-  (cell, shown) = each(
-    ("#NV", "#NV"),
-    ("#N/D", "#N/D"),
-    ("#N/B", "#N/B"),
-    ("Err:502", "Err:502"),
-    ("\u{200b}", "<U+200B>"),
-  )
-  with_january(() => {
-    reason = "'{shown}' would link every record whose visit is unknown; leave the cell empty"
-    expect_refused(header + "x1,oak,p1,{cell}\nx2,oak,p3,{cell}\n", "", "line 2: {reason}")
-    write_file("new", header + "f1,oak,p6,v5\nx1,oak,p1,{cell}\n")
-    expect run_command("screen new") == refusal("line 3: {reason}")
-  })
-}
-
-test "a spreadsheet's error is refused even if an earlier release took it in" with scenarios {
-  cell = each("#nv", "err:502", "\u{200b}")
-  var old_ledger = ledger.Ledger.new(20, ["plant", "visit"])
-  _ = old_ledger.append(dataset.Change {
-    arrivals: [dataset.Record { id: "a", label: "oak", side: :train }],
-    tags: [links.Tag { record: 0, column: "visit", value: cell }],
-  })
-
-  with_tool(() => {
-    write_file("split/ledger.json", old_ledger.encode())
-    write_file("new", header + "a,oak,p1,{cell}\n")
-    outcome = run_command("add new")
-    expect outcome.exit_code == 1 and outcome.stderr.contains("' would link every record")
-
-    // It's no spelling of a real visit.
-    write_file("new", header + "a,oak,p1,0\n")
-    expect output_of("add new").contains("Version 2: ")
-  })
-}
-
-test "a plant whose number is respelled isn't taken for another" with scenarios {
-  plant = each("12.0", "012")
-  with_split(header + "a1,oak,12,\n", () => {
-    reason = "the plant '{plant}' is another spelling of '12'"
-    expect_refused(header + "b1,oak,{plant},\n", "", "line 2: {reason}; {same_way}")
-  })
-}
-
-test "an id whose accent is typed differently isn't taken for another" with scenarios {
-  (was, now) = ("\u{e9}rable1.jpg", "e\u{301}rable1.jpg")
-  with_split(header + "{was},maple,,\n", () => {
-    reason = "the id '{now}' is another spelling of '{was}', with an accent typed differently"
-    expect_refused(header + "{now},maple,,\n", "", "line 2: {reason}; {same_way}")
   })
 }
 
@@ -435,229 +355,6 @@ test "a reader that goes away ends the tool with 141" with scenarios {
     process = start_command("list 1 train")
     process.close_output()
     expect process.wait_for_exit(1m) == 141
-  })
-}
-
-test "a ledger that has forgotten a version isn't added to" with scenarios {
-  with_january(() => {
-    backup = read_file("split/ledger.json") else panic("January is saved")
-    _ = output_of("add feb")
-    write_file("split/ledger.json", backup)
-    expect run_command("add feb")
-      == refusal("the ledger is older than the folder v2 beside it: restore the newest ledger.json")
-  })
-}
-
-test "a ledger that has forgotten a leak isn't used for a comparison or a status" with scenarios {
-  with_january(() => {
-    _ = output_of("add feb")
-    backup = read_file("split/ledger.json") else panic("February is saved")
-    expect output_of("add march").contains("\n  d1 -[plant=p5]- h1 -[visit=v3]- c1\n")
-    write_file("split/ledger.json", backup)
-    expect run_command(each("compare 1 2", "status"))
-      == refusal("the ledger is older than the folder v3 beside it: restore the newest ledger.json")
-    expect read_file("split/v2/test.csv") == output_of("list 2 test")
-  })
-}
-
-test "any newer folder shows that the ledger is an old copy" with scenarios {
-  with_january(() => {
-    write_file("split/v7/train.csv", "id,label\n")
-    expect run_command("add feb")
-      == refusal("the ledger is older than the folder v7 beside it: restore the newest ledger.json")
-  })
-}
-
-fn disagreement(list: Str) -> CommandResult {
-  refusal(
-    "the ledger disagrees with {list} beside it: restore the right ledger.json or, "
-      + "if that list was edited or damaged, delete it"
-  )
-}
-
-test "a ledger from another split is refused, though it has as many versions" with scenarios {
-  with_tool(() => {
-    write_file("ours", "id,label,plant\na1,oak,p1\n")
-    write_file("theirs", "id,label,plant\nb1,oak,p2\n")
-    for command in ["init --link plant", "add ours", "-d s init --link plant", "-d s add theirs"] {
-      _ = output_of(command)
-    }
-
-    other = read_file("s/ledger.json") else panic("the other split is saved")
-    write_file("split/ledger.json", other)
-    expect run_command(each("add ours", "add ours --dry-run", "status", "compare 1 1"))
-      == disagreement("v1/train.csv")
-    expect read_file("split/ledger.json") == other and read_file("split/v2/test.csv") is none
-    expect output_of("list 1 train") == "id,label\nb1,oak\n"
-  })
-}
-
-test "a list that was cut short is refused until it's deleted" with scenarios {
-  with_january(() => {
-    whole = read_file("split/v1/test.csv")
-    write_file("split/v1/test.csv", "id,label\nb1,oak\n")
-    expect run_command(each("add feb", "status", "compare 1 1")) == disagreement("v1/test.csv")
-    remove_file("split/v1/test.csv")
-    expect output_of("add feb").starts_with("Wrote the missing files of version 1\n")
-    expect read_file("split/v1/test.csv") == whole
-  })
-}
-
-test "the newest list is in the folder with the highest number that add wrote" with scenarios {
-  with_january(() => {
-    for month in 2..=10 {
-      write_file("later", header + "n{month},oak,,\n")
-      _ = output_of("add later")
-    }
-
-    for stray in ["v0", "v9", "v010", "v10.old"] { write_file("split/{stray}/train.csv", "x") }
-    _ = output_of("status")
-    remove_file("split/v10/train.csv")
-    expect run_command("status") == disagreement("v9/train.csv")
-  })
-}
-
-test "lists that only have the right checksum between them are refused" with scenarios {
-  with_january(() => {
-    write_file("split/v1/test.csv", output_of("list 1 test") + output_of("list 1 withdrawn"))
-    write_file("split/v1/withdrawn.csv", "")
-    expect run_command("status") == disagreement("v1/test.csv")
-  })
-}
-
-// What may become of a list after it's written.
-type Fate = kept | deleted | cut_short(u8) | flipped(u8) | extended | saved_with_crlf
-
-fn Fate.apply(self, list: Str) -> List<u8>? {
-  var bytes = copy list.bytes
-  match self {
-    :kept => {}
-    :deleted => return none
-    :cut_short(at) => bytes.truncate(Int(at) % list.size)
-    :flipped(at) => bytes[Int(at) % list.size] ^= u8(1 << (at % 8))
-    :extended => bytes.push('\n')
-    :saved_with_crlf => bytes = list.replace("\n", "\r\n").into_bytes()
-  }
-
-  bytes
-}
-
-// Gives each version's copy of a list its fate, and returns the newest if that has been changed.
-fn spoil(name: Str, fates: [Fate]) -> Text? {
-  var changed: Text? = none
-  for at, fate in fates {
-    list = "v{at + 1}/{name}.csv"
-    if fate.apply(output_of("list {at + 1} {name}")) is some(bytes) {
-      write_file("split/{list}", bytes)
-      changed = if fate is :kept { none } else { list }
-    } else {
-      remove_file("split/{list}")
-    }
-  }
-
-  changed
-}
-
-test "a ledger is refused exactly if the newest copy of a list differs" (
-  name: divide.Standing,
-  fates: [Fate; 3],
-  others_lost: [Bool; 3],
-) with scenarios {
-  set_time_limit(120s)
-  with_january(() => {
-    for month in ["feb", "march"] { _ = output_of("add {month}") }
-    for other in divide.Standing.all.filter(other => other != name) {
-      _ = spoil(other.name, others_lost.map(lost => if lost { Fate.deleted } else { Fate.kept }))
-    }
-
-    changed = spoil(name.name, fates)
-    before = files_in("split")
-    for command in [
-      "status",
-      "status 1",
-      "compare 1 2",
-      "screen april",
-      "add april --dry-run",
-      "add april",
-    ] {
-      outcome = run_command(command)
-      if changed is some(list) {
-        expect outcome == disagreement(list) and files_in("split") == before
-      } else {
-        expect outcome.exit_code == 0
-      }
-    }
-  })
-}
-
-test "a damaged ledger is neither read nor replaced" with scenarios {
-  with_january(() => {
-    saved = read_file("split/ledger.json") else panic("January is saved")
-    edited = saved.replace(`"side":"train"`, `"side":"test"`)
-    write_file("split/ledger.json", edited)
-    expect run_command(each("add feb", "list 1 test"))
-      == refusal("the ledger is damaged: the lists of version 1 don't match their checksum")
-    expect read_file("split/ledger.json") == edited
-  })
-}
-
-test "a damaged link is noticed, though the lists are still right" with scenarios {
-  with_january(() => {
-    saved = read_file("split/ledger.json") else panic("January is saved")
-    edited = saved.replace(`"value":"p2"`, `"value":"p9"`)
-    write_file("split/ledger.json", edited)
-    for command in ["add feb", "add feb --dry-run", "add jan", "compare 1 1", "status"] {
-      expect run_command(command)
-        == refusal("the ledger is damaged: it has changed since it was saved")
-    }
-
-    expect read_file("split/ledger.json") == edited
-    expect read_file("split/v1/test.csv") == output_of("list 1 test")
-  })
-}
-
-const same_way = "write it the same way each time"
-
-test "a Turkish visit in capitals isn't taken for another" with scenarios {
-  with_split(header + "a,oak,p1,Ayd\u{131}n-1\n", () => {
-    expect_refused(
-      header + "x,oak,p2,AYDIN-1\n",
-      "",
-      "line 2: the visit 'aydin-1' is another spelling of 'ayd\u{131}n-1'; {same_way}",
-    )
-  })
-}
-
-test "an invisible character doesn't make another plant or picture" with scenarios {
-  (row, options, reason) = each(
-    ("z1,oak,p1\u{200b},v2\n", "", "the plant 'p1<U+200B>' is another spelling of 'p1'"),
-    ("\u{feff}a1,oak,,\n", " --test", "the id '<U+FEFF>a1' is another spelling of 'a1'"),
-  )
-  with_january(() => expect_refused(header + row, options, "line 2: {reason}; {same_way}"))
-}
-
-// An earlier release took these for two visits: a is trained on, and x is tested.
-const ledger_with_two_spellings = `{"stet_version":2,"test_percent":20,`
-  + `"link_columns":["plant","visit"],"changes":[`
-  + `{"arrivals":[{"id":"a","label":"oak","side":"train"}],"tags":[`
-  + `{"record":0,"column":"plant","value":"p1"},{"record":0,"column":"visit","value":"aydın-1"}`
-  + `],"corrections":[]},{"arrivals":[{"id":"x","label":"oak","side":"test"}],"tags":[`
-  + `{"record":1,"column":"plant","value":"p2"},{"record":1,"column":"visit","value":"aydin-1"}`
-  + `],"corrections":[]}],"checksums":[`
-  + `"030c36b61448abfe6ff89290b3bcf3b7260cb18689420d80cc558d95a7c49759",`
-  + `"2bf8c3ccdbfb5402e577d9c3947d2f76fb6623d26bc0675bb528c2ef204a8ed1"],"seal":"202ca15def70ffea"}`
-
-test "two spellings in an earlier release's ledger are accepted, and link as before"
-    with scenarios {
-  with_tool(() => {
-    write_file("split/ledger.json", ledger_with_two_spellings)
-    write_file("new", header + "y1,oak,#12,AYDIN-1\ny2,oak,#13,Ayd\u{131}n-1\ny3,oak,#13,Err:5b\n")
-    expect output_of("add new").ends_with(
-      "Version 3: 3 train, 2 test (40.0%), 0 withdrawn\nNew records: 2 to train, 1 to test\n"
-        + "Labels: 1, with 0 missing from test and 0 from train\nNo new leaks\n"
-    )
-    expect output_of("list 2 test") == "id,label\nx,oak\n"
-    expect output_of("list 3 test") == "id,label\nx,oak\ny1,oak\n"
   })
 }
 
