@@ -2,6 +2,7 @@
 # Runs a million records through each command, and then the longest chain of links that 200,000 can
 # make. It runs in an empty folder.
 set -eu
+. "$(dirname "$0")/helpers.sh"
 
 # Each visit has 12 pictures of 3 plants. One plant in 50 was seen on an earlier visit.
 awk 'BEGIN {
@@ -38,30 +39,22 @@ awk -F, '
 "$PROGRAM" status > out
 grep -q '^Version 4 of 4' out
 
-expect_refusal() {
-  reason=$1
-  shift
-  code=0
-  "$PROGRAM" "$@" > out 2> err || code=$?
-  test "$code" = 1 && grep -qF -- "$reason" err || { echo "$*: exit $code: $(cat err)"; exit 1; }
-}
-
 # A late column needs every record, and each of a million numbers keeps its spelling.
 awk 'NR == 1 { print $0 ",frame" } FNR > 1 { print $0 "," ++n }' month[1-4].csv > all.csv
 head -n 250001 all.csv > some.csv
-expect_refusal 'missing 750,000 records, starting with r250000' add some.csv --link frame
+expect_refusal 'missing 750,000 records, starting with r250000' "$PROGRAM" add some.csv --link frame
 "$PROGRAM" add all.csv --link frame > out
 grep -q '^New link values on known records: 1000000' out
 printf 'id,label,plant,visit,frame\nlate,oak,,,1000000.0\n' > late.csv
-expect_refusal "another spelling of '1000000'" add late.csv
+expect_refusal "another spelling of '1000000'" "$PROGRAM" add late.csv
 
 # So does each of a million ids, when every one comes back with a zero-width space.
 awk 'NR > 1 { sub(/,/, "\342\200\213,") } { print }' all.csv > pasted.csv
-expect_refusal "line 2: the id 'r0<U+200B>' is another spelling of 'r0'" add pasted.csv
+expect_refusal "line 2: the id 'r0<U+200B>' is another spelling of 'r0'" "$PROGRAM" add pasted.csv
 
 # A list that has lost just its last line is noticed.
 sed '$d' split/v4/train.csv > split/v5/train.csv
-expect_refusal v5/train.csv status
+expect_refusal v5/train.csv "$PROGRAM" status
 
 # Two chains of 100,000 records end up on opposite sides, and then one record joins their ends.
 awk 'BEGIN {

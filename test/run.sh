@@ -1,26 +1,10 @@
 #!/bin/sh
 # Tests the output and exit codes of the built program, $PROGRAM. It runs in an empty folder.
 set -eu
-
-# Runs a command, saves what it prints in the files out and err, and checks its exit code.
-expect_exit() {
-  expected_code=$1
-  shift
-  code=0
-  "$@" > out 2> err || code=$?
-  if [ "$code" != "$expected_code" ]; then
-    echo "$*: expected exit code $expected_code, but got $code: $(cat err)"
-    exit 1
-  fi
-}
-
-expect_text() {
-  grep -qF -- "$2" "$1" || { echo "expected '$2' in $1, but got: $(cat "$1")"; exit 1; }
-}
+. "$(dirname "$0")/helpers.sh"
 
 printf 'id,label,plant\na,oak,p\nb,oak,p\nc,oak,q\n' > records.csv
-expect_exit 1 "$PROGRAM" add records.csv
-expect_text err "there's no split"
+expect_refusal "there's no split" "$PROGRAM" add records.csv
 
 expect_exit 0 "$PROGRAM" init --link plant
 expect_exit 0 "$PROGRAM" add records.csv

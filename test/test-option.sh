@@ -2,12 +2,7 @@
 # Adds an export of a million records with --test, half of them new, after two that it has to
 # refuse. It runs in an empty folder.
 set -eu
-
-expect_refusal() {
-  code=0
-  timeout 60 "$PROGRAM" add "$1" --test > out 2> err || code=$?
-  test "$code" = 1 && grep -qF -- "$2" err || { echo "$1: exit $code: $(cat err)"; exit 1; }
-}
+. "$(dirname "$0")/helpers.sh"
 
 # The new records form one long chain.
 awk 'BEGIN {
@@ -21,9 +16,11 @@ head -n 500001 all.csv > known.csv
 "$PROGRAM" add known.csv --trained > out
 
 { cat all.csv; echo 'revisit,species0,kp0,v0'; } > linked.csv
-expect_refusal linked.csv '500,001 new records are linked to training: revisit -[plant=kp0]- k0;'
+expect_refusal '500,001 new records are linked to training: revisit -[plant=kp0]- k0;' \
+  timeout 60 "$PROGRAM" add linked.csv --test
 sed '/^n/s/,species[0-9]*,\(p[0-9]*\)/,find-\1,\1/' all.csv > finds.csv
-expect_refusal finds.csv "250,000 labels with nothing to train on, starting with 'find-p0' on n0;"
+expect_refusal "250,000 labels with nothing to train on, starting with 'find-p0' on n0;" \
+  timeout 60 "$PROGRAM" add finds.csv --test
 
 timeout 60 "$PROGRAM" add all.csv --test > out
 grep -q '^Version 2: 500000 train, 500000 test (50.0%), 0 withdrawn' out
