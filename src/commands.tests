@@ -24,8 +24,32 @@ data Month {
   link_hash: Bool,
 }
 
-// A row of a file, with the cells that link it, as in "plant=3".
-data Entry { id: Text, label: Text, links: List<Text>, line: Text, hash: Value? = none }
+// A row of a file.
+data Entry {
+  id: Text,
+  label: Text,
+  plant: Int? = none,
+  visit: Int? = none,
+  hash: Int? = none,
+  is_hash_linked: Bool = false,  // Whether --link had named that column when this row was added.
+}
+
+fn cell(value: Int?) -> Text {
+  if value is some(number) { "{number}" } else { "" }
+}
+
+fn Entry.line(self) -> Text {
+  "{@id},{@label},{cell(@plant)},{cell(@visit)},{cell(@hash)}\n"
+}
+
+// The cells that link it, as a chain shows them: "plant=3".
+fn Entry.links(self) -> List<Text> {
+  var links = List<Text>()
+  if @plant is some(plant) { links.push("plant={plant}") }
+  if @visit is some(visit) { links.push("visit={visit}") }
+  if @hash is some(hash) and @is_hash_linked { links.push("hash={hash}") }
+  links
+}
 
 // All that has been accepted by some version, and its lists.
 data Release {
@@ -42,10 +66,6 @@ data Release {
 
 const nothing_new = "Nothing is new, so no version was made.\n"
 
-fn cell(value: Value?) -> Text {
-  if value is some(number) { "{number}" } else { "" }
-}
-
 fn Month.entries(self, before: Release) -> List<Entry> {
   @rows.first_items(6).map(row => {
     id = "r{row.id}"
@@ -54,13 +74,8 @@ fn Month.entries(self, before: Release) -> List<Entry> {
       label = if label == "label0" { "label1" } else { "label0" }
     }
 
-    var links = List<Text>()
-    if row.plant is some(plant) { links.push("plant={plant}") }
-    if row.visit is some(visit) { links.push("visit={visit}") }
-    if row.hash is some(hash) and (before.has_hash or @link_hash) { links.push("hash={hash}") }
-
-    line = "{id},{label},{cell(row.plant)},{cell(row.visit)},{cell(row.hash)}\n"
-    Entry { id, label, links, line, hash: row.hash }
+    is_hash_linked = before.has_hash or @link_hash
+    Entry { id, label, plant: row.plant, visit: row.visit, hash: row.hash, is_hash_linked }
   })
 }
 
@@ -68,40 +83,38 @@ fn Month.loner_entries(self, version: Int) -> List<Entry> {
   var entries = List<Entry>()
   for number, count in @loners {
     for _ in 0..count {
-      (id, label) = ("v{version}n{entries.size}", "label{number}")
-      entries.push(Entry { id, label, links: [], line: "{id},{label},,,\n" })
+      entries.push(Entry { id: "v{version}n{entries.size}", label: "label{number}" })
     }
   }
 
   entries
 }
 
-// Describes a known record again, with any hash that an earlier file gave it.
+// Describes a known record again for --link, with any hash that an earlier file gave it.
 fn Release.entry_again(self, id: Str) -> Entry {
-  label = @labels[id]
   hash = @entries.first_where(entry => entry.id == id and entry.hash is not none)?.hash
-  links: List<Text> = if hash is some(value) { ["hash={value}"] } else { [] }
-  Entry { id, label, links, line: "{id},{label},,,{cell(hash)}\n", hash }
+  Entry { id, label: @labels[id], hash, is_hash_linked: true }
+}
+
+// These records, and all that share a link value with one of them.
+fn Release.widen(self, records: Set<Text>) -> Set<Text> {
+  links = @entries.filter(entry => records.has(entry.id)).flat_map(entry => entry.links())
+  near = @entries.filter(entry => entry.links().any(link => links.has(link)))
+  records.union(Set.of(near.map(entry => entry.id)))
 }
 
 // These records, and all that are linked to them.
 fn Release.reach(self, start: Set<Text>) -> Set<Text> {
   var reached = copy start
   loop {
-    count = reached.size
-    for a in @entries {
-      if not reached.has(a.id) { continue }
-      for b in @entries {
-        if a.links.any(link => b.links.has(link)) { _ = reached.add(b.id) }
-      }
-    }
-
-    if reached.size == count { return reached }
+    wider = @widen(reached)
+    if wider.size == reached.size { return reached }
+    reached = wider
   }
 }
 
 fn Release.has_link(self, id: Str, link: Str) -> Bool {
-  @entries.any(entry => entry.id == id and entry.links.has(link))
+  @entries.any(entry => entry.id == id and entry.links().has(link))
 }
 
 // Expects a list's text to have just these records, once each and with this version's labels.
@@ -226,20 +239,13 @@ fn recap_of(version: Int, report: Str) -> Text {
 }
 
 fn file_of(entries: [Entry]) -> Text {
-  "id,label,plant,visit,hash\n" + entries.map(entry => entry.line).join("")
+  "id,label,plant,visit,hash\n" + entries.map(entry => entry.line()).join("")
 }
 
 fn save_month(entries: [Entry]) { io.save("month.csv", file_of(entries)) }
 
 fn Release.including(self, entries: [Entry]) -> Release {
   Release { ..self, entries: @entries + entries }
-}
-
-// These records, and all that share a link value with one of them.
-fn Release.widen(self, records: Set<Text>) -> Set<Text> {
-  links = @entries.filter(entry => records.has(entry.id)).flat_map(entry => entry.links)
-  near = @entries.filter(entry => entry.links.any(link => links.has(link)))
-  records.union(Set.of(near.map(entry => entry.id)))
 }
 
 // The number of links from a record to training, by way of records that aren't doubtful.
@@ -418,7 +424,7 @@ fn has_correction(entries: [Entry], before: Release) -> Bool {
 fn has_news(entries: [Entry], before: Release) -> Bool {
   entries.any(entry => {
     before.labels.get(entry.id) != entry.label
-      or entry.links.any(link => not before.has_link(entry.id, link))
+      or entry.links().any(link => not before.has_link(entry.id, link))
   })
 }
 
@@ -527,17 +533,15 @@ test "months of evenly drawn arrivals agree with the model" (seed: u64) {
   check_months(months, 1 + rng.below(99))
 }
 
-// A row for one of the ids in `from..to`, which may lack either link.
-fn draw_entry(edit rng: random.Rng, from: Int, to: Int) -> Entry {
-  id = "r{from + rng.below(to - from)}"
-  var links = List<Text>(), line = "{id},oak"
-  for column in ["plant", "visit"] {
-    value = if rng.below(4) == 0 { "" } else { "{rng.below(16)}" }
-    if not value.is_empty() { links.push("{column}={value}") }
-    line.add(",{value}")
-  }
+fn draw_link(edit rng: random.Rng) -> Int? {
+  if rng.below(4) == 0 { none } else { rng.below(16) }
+}
 
-  Entry { id, label: "oak", links, line: "{line},\n" }
+// A row for one of the ids in `from..to`, which may lack either link. Its label goes by its id.
+fn draw_entry(edit rng: random.Rng, from: Int, to: Int, labels: Int = 1) -> Entry {
+  number = from + rng.below(to - from)
+  (plant, visit) = (draw_link(edit rng), draw_link(edit rng))
+  Entry { id: "r{number}", label: "label{number % labels}", plant, visit }
 }
 
 // Adds these entries, and returns the release that they make.
@@ -567,13 +571,6 @@ test "months with many revisits are screened as the model says" (seed: u64) {
   check_screening(entries, second, ScreenOptions { held: false, relabel: false, link: [] })
 }
 
-// The same, with a label that goes by the id's last digit, so that many aren't trained on.
-fn draw_rare_entry(edit rng: random.Rng, from: Int, to: Int) -> Entry {
-  entry = draw_entry(edit rng, from, to)
-  label = "label{entry.id.last_bytes(1)}"
-  Entry { ..entry, label, line: entry.line.replace("oak", label) }
-}
-
 // The months above have few labels, and few files for testing that have many links and are
 // accepted. Here the record that a refusal names is left out, again and again, until the rest can
 // be tested.
@@ -581,8 +578,8 @@ test "visits for testing are refused or tested as the model says" (seed: u64) {
   set_time_limit(120s)
   var rng = random.new(seed)
   _ = init("split", ["plant", "visit"], 50)
-  before = Release {}.add_entries(List.filled_by(8, _ => draw_rare_entry(edit rng, 0, 20)))
-  var entries = List.filled_by(10, _ => draw_rare_entry(edit rng, 15, 30))
+  before = Release {}.add_entries(List.filled_by(8, _ => draw_entry(edit rng, 0, 20, labels: 10)))
+  var entries = List.filled_by(10, _ => draw_entry(edit rng, 15, 30, labels: 10))
   options = AddOptions { dry_run: false, relabel: false, trained: false, test: true, link: [] }
   save_month(entries)
   while check_testing(entries, before, options) is some(named) {
@@ -600,9 +597,7 @@ fn draw_visits(edit rng: random.Rng, month: Int) -> List<Entry> {
     visit = rng.below(10 * month)
     for label in List.filled_by(2, _ => "label{rng.below(5 * month)}") {
       for _ in 0..=rng.below(3) {
-        (id, plant) = ("m{month}r{entries.size}", rng.below(100))
-        links: List<Text> = ["plant={plant}", "visit={visit}"]
-        entries.push(Entry { id, label, links, line: "{id},{label},{plant},{visit},\n" })
+        entries.push(Entry { id: "m{month}r{entries.size}", label, plant: rng.below(100), visit })
       }
     }
   }
