@@ -53,6 +53,7 @@ fn Entry.links(self) -> List<Text> {
 
 // All that has been accepted by some version, and its lists.
 data Release {
+  version: Int = 0,
   entries: List<Entry> = [],
   labels: Map<Text, Text> = Map(),
   order: List<Text> = [],  // The ids in order of arrival, and by id within a version.
@@ -62,6 +63,14 @@ data Release {
   withdrawn: Set<Text> = Set(),
   // What `add` prints if a file has nothing new. It can't know that its last report was seen.
   recap: Text = nothing_new,
+}
+
+const no_options = AddOptions {
+  dry_run: false,
+  relabel: false,
+  trained: false,
+  test: false,
+  link: [],
 }
 
 const nothing_new = "Nothing is new, so no version was made.\n"
@@ -126,6 +135,30 @@ fn Release.expect_list(self, text: Str, wanted: Set<Text>) {
 fn ids(text: Str) -> Set<Text> { Set.of(text.lines()[1..].map(line => "{line.cut(',').0}")) }
 
 fn file(version: Int, name: Str) -> Text { io.read_text("split/v{version}/{name}.csv") }
+
+// What's known once these entries have been accepted. The lists are still this release's.
+fn Release.including(self, entries: [Entry]) -> Release {
+  var next = Release { ..self, entries: @entries + entries }
+  for entry in entries { next.labels[entry.id] = entry.label }
+  for id in entries.map(entry => entry.id).sorted() { next.order.push_unique(id) }
+  next
+}
+
+// The release that `add` has just made from these entries, with the lists that it wrote.
+fn Release.next(self, entries: [Entry]) -> Release {
+  var next = @including(entries)
+  next.version += 1
+  next.train = next.read_list(:train)
+  next.test = next.read_list(:test)
+  next.withdrawn = next.read_list(:withdrawn)
+  next
+}
+
+fn Release.read_list(self, standing: Standing) -> Set<Text> {
+  text = file(@version, standing.name)
+  @expect_list(text, ids(text))
+  ids(text)
+}
 
 fn check_month(before: Release, after: Release) {
   known = before.train.union(before.test).union(before.withdrawn)
@@ -244,10 +277,6 @@ fn file_of(entries: [Entry]) -> Text {
 
 fn save_month(entries: [Entry]) { io.save("month.csv", file_of(entries)) }
 
-fn Release.including(self, entries: [Entry]) -> Release {
-  Release { ..self, entries: @entries + entries }
-}
-
 // The number of links from a record to training, by way of records that aren't doubtful.
 fn Release.distance(self, id: Str, doubtful: Set<Text>) -> Int? {
   var reached = copy @train
@@ -276,8 +305,7 @@ fn latest_ids(folder: Path, standing: Standing) -> Set<Text> {
 
 // Returns the test records that a file withdraws from a copy of the split.
 fn cost_of(entries: [Entry], before: Release, options: ScreenOptions) -> Set<Text> {
-  (relabel, link) = (options.relabel, options.link)
-  add_to_copy(entries, AddOptions { dry_run: false, trained: false, test: false, relabel, link })
+  add_to_copy(entries, AddOptions { ..no_options, relabel: options.relabel, link: options.link })
   latest_ids("trial", :withdrawn).difference(before.withdrawn)
 }
 
@@ -325,8 +353,7 @@ fn check_screening(entries: [Entry], before: Release, options: ScreenOptions) {
 // Expects --test to refuse month.csv, which has these entries, if a new record can't be tested.
 // Returns the id that the refusal names.
 fn check_testing(entries: [Entry], before: Release, options: AddOptions) -> Text? {
-  var whole = before.including(entries)
-  for entry in entries { whole.labels[entry.id] = entry.label }
+  whole = before.including(entries)
   linked = whole.reach(before.train).difference(Set.of(before.order)).keys().sorted()
   if linked.min_by(id => whole.distance(id, Set()) else panic("it's linked")) is some(nearest) {
     expect add("split", "month.csv", options) fails intake.Problem.linked_to_training(
@@ -371,7 +398,7 @@ fn add_month(month: Month, edit entries: List<Entry>, before: Release) -> (Text,
   save_month(entries)
   saved = io.read("split/ledger.json")
   var options = AddOptions {
-    dry_run: false,
+    ..no_options,
     relabel: month.relabel,
     trained: month.trained,
     test: month.test and not month.trained,
@@ -456,25 +483,15 @@ fn check_months(months: [Month], percent: Percent) {
     before = releases[version - 1]
     var entries = month.entries(before) + month.loner_entries(version)
     (report, options) = add_month(month, edit entries, before)
-    var after = copy before
-    after.entries.extend(entries)
-    after.has_hash = before.has_hash or month.link_hash
-    for entry in entries { after.labels[entry.id] = entry.label }
-    for id in entries.map(entry => entry.id).sorted() { after.order.push_unique(id) }
-    if not has_news(entries, before) and after.has_hash == before.has_hash {
+    has_hash = before.has_hash or month.link_hash
+    if not has_news(entries, before) and has_hash == before.has_hash {
       expect report == before.recap
       continue
     }
 
-    after.train = ids(file(version, "train"))
-    after.test = ids(file(version, "test"))
-    after.withdrawn = ids(file(version, "withdrawn"))
-    after.expect_list(file(version, "train"), after.train)
-    after.expect_list(file(version, "test"), after.test)
-    after.expect_list(file(version, "withdrawn"), after.withdrawn)
+    after = Release { ..before.next(entries), has_hash, recap: recap_of(version, report) }
     check_month(before, after)
     check_leaks(before, after, file(version, "leaks"), report)
-    after.recap = recap_of(version, report)
     expect add("split", "month.csv", AddOptions { ..options, trained: false }) == after.recap
     if options.trained {
       expect entries.all(entry => after.train.has(entry.id))
@@ -547,16 +564,8 @@ fn draw_entry(edit rng: random.Rng, from: Int, to: Int, labels: Int = 1) -> Entr
 // Adds these entries, and returns the release that they make.
 fn Release.add_entries(self, entries: [Entry]) -> Release {
   save_month(entries)
-  options = AddOptions { dry_run: false, relabel: false, trained: false, test: false, link: [] }
-  _ = add("split", "month.csv", options)
-  var after = @including(entries)
-  for entry in entries { after.labels[entry.id] = entry.label }
-  after.order = after.labels.keys()
-  latest = store.load("split").0.latest()
-  after.train = ids(file(latest, "train"))
-  after.test = ids(file(latest, "test"))
-  after.withdrawn = ids(file(latest, "withdrawn"))
-  after
+  _ = add("split", "month.csv", no_options)
+  if has_news(entries, self) { @next(entries) } else { self }
 }
 
 // The months above are too small to have many records to hold back, or long ways between them.
@@ -580,7 +589,7 @@ test "visits for testing are refused or tested as the model says" (seed: u64) {
   _ = init("split", ["plant", "visit"], 50)
   before = Release {}.add_entries(List.filled_by(8, _ => draw_entry(edit rng, 0, 20, labels: 10)))
   var entries = List.filled_by(10, _ => draw_entry(edit rng, 15, 30, labels: 10))
-  options = AddOptions { dry_run: false, relabel: false, trained: false, test: true, link: [] }
+  options = AddOptions { ..no_options, test: true }
   save_month(entries)
   while check_testing(entries, before, options) is some(named) {
     entries.retain(entry => entry.id != named)
@@ -624,14 +633,7 @@ fn check_listed_as_given(id: Str, label: Str) {
   writer.write_row([id, label, ""])
   io.save("month.csv", writer.take_text())
   _ = init("split", ["plant"], 20)
-  _ = add("split", "month.csv", AddOptions {
-    dry_run: false,
-    relabel: false,
-    trained: true,
-    test: false,
-    link: [],
-  })
-
+  _ = add("split", "month.csv", AddOptions { ..no_options, trained: true })
   expect csv.rows(file(1, "train"), ',')[1..] == [[unicode.trim(id), unicode.trim(label)]]
   expect list("split", 1, :train) == file(1, "train")
 }
