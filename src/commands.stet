@@ -19,6 +19,8 @@ const leaks_shown = 10
 
 pub data AsOfTooEarly {}
 
+pub fn AsOfTooEarly.message(self) -> Text { "--as-of can't be before either of the versions" }
+
 pub fn init(folder: Path, link_columns: [Text], test_percent: Percent) -> Text {
   ledger = Ledger.new(test_percent, link_columns)
   store.create(folder, ledger)

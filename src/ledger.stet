@@ -42,6 +42,14 @@ pub LedgerV1 is Json
 
 pub type Problem = no_such_version(version: Int, latest: Size) | damaged(Text)
 
+pub fn Problem.message(self) -> Text {
+  match self {
+    :no_such_version(version, latest) =>
+      "there's no version {version}: the split has {latest.with_noun("version", "versions")}"
+    :damaged(reason) => "the ledger is damaged: {reason}"
+  }
+}
+
 pub fn Ledger.new(test_percent: Percent, link_columns: [Text]) -> Ledger {
   claim result.is_sealed() and result.test_percent == test_percent and result.changes.is_empty()
 

@@ -1,4 +1,4 @@
-// The command line of `unseen`, and its messages and exit codes.
+// The command line of `unseen`, and its exit codes. Each kind of problem words its own message.
 import cli
 import io
 import system
@@ -67,23 +67,11 @@ fn main() -> u8 {
   output = run(folder, options.command) catch e {
     return report_error(match e {
       io.Error(error) => "{error}"
-      commands.AsOfTooEarly(_) => "--as-of can't be before either of the versions"
+      commands.AsOfTooEarly(problem) => problem.message()
       descriptions.Problem(problem) => problem.message()
       intake.Problem(problem) => problem.message()
-      ledger.Problem(:no_such_version(version, latest)) =>
-        "there's no version {version}: the split has {latest.with_noun("version", "versions")}"
-      ledger.Problem(:damaged(reason)) => "the ledger is damaged: {reason}"
-      store.Problem(:no_split) => "there's no split in {folder.display()}: start one with `init`"
-      store.Problem(:already_started) => "there's already a split in {folder.display()}"
-      store.Problem(:ledger_is_behind(version)) =>
-        "the ledger is older than the folder v{version} beside it: restore the newest ledger.json"
-      store.Problem(:changed) =>
-        "this command has stopped, as the split changed while it ran: run it again"
-      store.Problem(:list_differs(version, standing)) =>
-        "the ledger disagrees with v{version}/{standing.name}.csv beside it: restore the right "
-          + "ledger.json or, if that list was edited or damaged, delete it"
-      store.Problem(:files_not_written(version, cause)) =>
-        "version {version} is made, but its files aren't written until `add` is run again: {cause}"
+      ledger.Problem(problem) => problem.message()
+      store.Problem(problem) => problem.message()
     })
   }
 

@@ -8,12 +8,27 @@ import ./ledger { Ledger, is_saved_as }
 import ./lists
 
 pub type Problem =
-  | no_split
-  | already_started
+  | no_split(folder: Path)
+  | already_started(folder: Path)
   | ledger_is_behind(version: Int)
   | changed
   | list_differs(version: Int, standing: Standing)
   | files_not_written(version: Int, cause: io.Error)
+
+pub fn Problem.message(self) -> Text {
+  match self {
+    :no_split(folder) => "there's no split in {folder.display()}: start one with `init`"
+    :already_started(folder) => "there's already a split in {folder.display()}"
+    :ledger_is_behind(version) =>
+      "the ledger is older than the folder v{version} beside it: restore the newest ledger.json"
+    :changed => "this command has stopped, as the split changed while it ran: run it again"
+    :list_differs(version, standing) =>
+      "the ledger disagrees with v{version}/{standing.name}.csv beside it: restore the right "
+        + "ledger.json or, if that list was edited or damaged, delete it"
+    :files_not_written(version, cause) =>
+      "version {version} is made, but its files aren't written until `add` is run again: {cause}"
+  }
+}
 
 // What a split was when it was loaded: the hash of ledger.json, and its latest version.
 pub data Stamp { hash: u64, latest: Size }
@@ -38,17 +53,19 @@ pub fn create(folder: Path, ledger: Ledger) {
 
   io.make_folders(folder)
   io.save_new(ledger_path(folder), ledger.encode()) catch io.Error { reason: :exists, .. } {
-    fail Problem.already_started
+    fail Problem.already_started(folder)
   }
 }
 
 // Keeps other writers out until it's dropped. Readers don't need it.
 pub fn lock(folder: Path) -> io.Lock {
-  io.lock("{folder}/") catch io.Error { reason: :missing, .. } { fail Problem.no_split }
+  io.lock("{folder}/") catch io.Error { reason: :missing, .. } { fail Problem.no_split(folder) }
 }
 
 fn read_ledger(folder: Path) -> List<u8> {
-  io.read(ledger_path(folder)) catch io.Error { reason: :missing, .. } { fail Problem.no_split }
+  io.read(ledger_path(folder)) catch io.Error { reason: :missing, .. } {
+    fail Problem.no_split(folder)
+  }
 }
 
 // Returns none if the version's folder doesn't have this list.
@@ -98,7 +115,10 @@ pub fn load(folder: Path) -> (Ledger, Stamp) {
   }
 
   // The names are read first, or a version that another run has just made would look forgotten.
-  beside = io.list_names(folder) catch io.Error { reason: :missing, .. } { fail Problem.no_split }
+  beside = io.list_names(folder) catch io.Error { reason: :missing, .. } {
+    fail Problem.no_split(folder)
+  }
+
   saved = read_ledger(folder)
   ledger = Ledger.decode(saved)
   stamp = Stamp { hash: xxh.xxh64(saved), latest: ledger.latest() }
@@ -126,7 +146,7 @@ pub spec fn is_as_stamped(folder: Path, stamp: Stamp) -> Bool {
 pub fn check_unchanged(folder: Path, stamp: Stamp) {
   claim if succeeds { is_as_stamped(folder, stamp) }
 
-  saved = read_ledger(folder) catch Problem.no_split { fail Problem.changed }
+  saved = read_ledger(folder) catch Problem.no_split(_) { fail Problem.changed }
   if xxh.xxh64(saved) != stamp.hash or find_later(io.list_names(folder), stamp.latest) is not none {
     fail Problem.changed
   }
