@@ -15,8 +15,6 @@ import ./reports
 import ./screening
 import ./store
 
-const leaks_shown = 10
-
 pub data AsOfTooEarly {}
 
 pub fn AsOfTooEarly.message(self) -> Text { "--as-of can't be before either of the versions" }
@@ -24,7 +22,7 @@ pub fn AsOfTooEarly.message(self) -> Text { "--as-of can't be before either of t
 pub fn init(folder: Path, link_columns: [Text], test_percent: Percent) -> Text {
   ledger = Ledger.new(test_percent, link_columns)
   store.create(folder, ledger)
-  "Started a split\n" + reports.settings(test_percent, ledger.link_columns)
+  reports.started(ledger)
 }
 
 pub data AddOptions {
@@ -142,7 +140,7 @@ pub fn add(folder: Path, file: Path, options: AddOptions) -> Text {
   if change.is_empty() and not has_new_column {
     // The run that made the latest version may have stopped before it told of its leaks.
     untold = if has_told { [] } else { latest_leaks(ledger, before) }
-    return reports.nothing_new(ledger.latest(), untold, leaks_shown)
+    return reports.nothing_new(ledger.latest(), untold)
   }
 
   after = ledger.append(change)
@@ -152,13 +150,9 @@ pub fn add(folder: Path, file: Path, options: AddOptions) -> Text {
     write_version(folder, ledger.latest(), after, found)
   }
 
-  var report = "Version {ledger.latest()}: {reports.totals(after)}"
-  report.add(reports.news(change, before))
-  report.add(reports.coverage(after))
-  report.add(reports.new_leaks(found, if options.dry_run { found.size } else { leaks_shown }))
-  report.add(reports.ignored_columns(batch.ignored_columns))
-  if options.dry_run { report.add("This was a dry run, so nothing was saved.\n") }
-  report
+  (number, ignored_columns) = (ledger.latest(), batch.ignored_columns)
+  version = reports.NewVersion { number, before, after, change, found, ignored_columns }
+  if options.dry_run { reports.dry_run(version) } else { reports.added(version) }
 }
 
 // What adding a file would do to `before`, the latest version.
@@ -193,13 +187,13 @@ fn finish_latest(folder: Path, ledger: Ledger, stamp: store.Stamp, latest: Divid
   found = latest_leaks(ledger, latest)
   store.check_unchanged(folder, stamp)
   write_version(folder, version, latest, found)
-  tell(reports.repair(version, found, leaks_shown))
+  tell(reports.repair(version, found))
   true
 }
 
 spec fn has_told_of_files() -> Bool {
   after store.write_files(_, version, _, found) returned _ {
-    tell(reports.repair(version, found, leaks_shown)) called
+    tell(reports.repair(version, found)) called
   }
 }
 
@@ -212,13 +206,11 @@ fn tell(report: Str) {
 // A failure may still leave every file in place, and then no later run would tell of these leaks.
 fn write_version(folder: Path, version: Int, divide: Divide, found: [leaks.Leak]) {
   claim if fails and not found.is_empty() {
-    io.print_error(reports.leaks_of(version, found, leaks_shown).trim_end()) called
+    io.print_error(reports.leaks_of(version, found).trim_end()) called
   }
 
   store.write_files(folder, version, divide, found) catch e {
-    if not found.is_empty() {
-      io.print_error(reports.leaks_of(version, found, leaks_shown).trim_end())
-    }
+    if not found.is_empty() { io.print_error(reports.leaks_of(version, found).trim_end()) }
 
     fail e
   }
@@ -316,16 +308,8 @@ pub fn list(folder: Path, version: Int, standing: Standing) -> Text {
 pub fn status(folder: Path, wanted: Int?) -> Text {
   (ledger, _) = store.load(folder)
   version = wanted else ledger.latest()
-  settings = reports.settings(ledger.test_percent, ledger.link_columns)
-  if version == 0 { return "No versions yet\n" + settings }
-
-  divide = ledger.divide_at(version)
-  "Version {version} of {ledger.latest()}: {reports.totals(divide)}"
-    + "Checksum: {lists.checksum(divide)}\n"
-    + settings
-    + reports.coverage(divide)
-    + "\n"
-    + reports.label_table(divide)
+  if version == 0 { return reports.no_versions(ledger) }
+  reports.status(ledger, version, ledger.divide_at(version))
 }
 
 // The list goes to standard output, so the summary goes to standard error.
@@ -345,6 +329,6 @@ pub fn compare(folder: Path, a: Int, b: Int, as_of: Int?) -> Text {
   if known < later { fail AsOfTooEarly {} }
 
   found = comparison.compare(ledger, min(a, b), later, known)
-  io.print_error("As of version {known}\n" + reports.comparison_summary(found).trim_end())
+  io.print_error(reports.comparison_summary(found, known).trim_end())
   lists.render_records(found.known, found.fair)
 }

@@ -1,20 +1,98 @@
-// What the commands tell the user.
+// What the commands tell the user. Each public function returns one whole report.
 import printf
 import unicode
 import ./comparison { Comparison }
 import ./dataset { Change }
 import ./divide { Divide, Standing }
 import ./leaks { Leak }
+import ./ledger { Ledger }
+import ./lists
 import ./screening { Screening }
 
+// The rest are in leaks.csv.
+const leaks_shown = 10
+
+pub fn started(ledger: Ledger) -> Text { "Started a split\n" + settings(ledger) }
+
+// What `add` says of a version that it has made, or that a dry run would make.
+pub data NewVersion {
+  number: Int,
+  before: read Divide,
+  after: read Divide,
+  change: read Change,
+  found: [Leak],
+  ignored_columns: [Text],
+}
+
+pub fn added(version: NewVersion) -> Text { summary(version, leaks_shown) }
+
+// A dry run writes no leaks.csv, so it shows every leak.
+pub fn dry_run(version: NewVersion) -> Text {
+  summary(version, version.found.size) + "This was a dry run, so nothing was saved.\n"
+}
+
+fn summary(version: NewVersion, leak_limit: Size) -> Text {
+  "Version {version.number}: {totals(version.after)}"
+    + news(version.change, version.before)
+    + coverage(version.after)
+    + new_leaks(version.found, leak_limit)
+    + ignored_columns(version.ignored_columns)
+}
+
+// `found` has the leaks of the latest version.
+pub fn nothing_new(latest: Int, found: [Leak]) -> Text {
+  text = "Nothing is new, so no version was made.\n"
+  if found.is_empty() { text } else { text + leaks_of(latest, found) }
+}
+
+pub fn leaks_of(version: Int, found: [Leak]) -> Text {
+  "Leaks that version {version} found: {withdrawals(found, leaks_shown)}"
+}
+
+pub fn repair(version: Int, found: [Leak]) -> Text {
+  "Wrote the missing files of version {version}\n" + new_leaks(found, leaks_shown)
+}
+
+pub fn no_versions(ledger: Ledger) -> Text { "No versions yet\n" + settings(ledger) }
+
+pub fn status(ledger: Ledger, version: Int, divide: Divide) -> Text {
+  "Version {version} of {ledger.latest()}: {totals(divide)}"
+    + "Checksum: {lists.checksum(divide)}\n"
+    + settings(ledger)
+    + coverage(divide)
+    + "\n"
+    + label_table(divide)
+}
+
+pub fn screening_summary(found: Screening, kept: Int) -> Text {
+  var text = "Test records spared: {found.spared}\n"
+    + "New leaks that remain: {found.remaining}\n"
+    + "Records kept: {kept}\n"
+    + "Records held back: {found.held.size}\n"
+  for leak in found.averted { text.add("  {printable(leak.chain)}\n") }
+  text
+}
+
+pub fn comparison_summary(found: Comparison, as_of: Int) -> Text {
+  var text = "As of version {as_of}\n"
+    + "Fair to compare on: {found.fair.size}\n"
+    + "Left out as on only one test list: {found.unshared}\n"
+    + "Left out as since linked to their training: {found.leaked}\n"
+  if found.new_labels > 0 {
+    text.add("Included, with a label that only one was trained on: {found.new_labels}\n")
+  }
+
+  text
+}
+
 // Ids and labels come from files, so they mustn't be able to drive the terminal.
-pub fn printable(text: Str) -> Text { printf.replace_control_chars(text) }
+fn printable(text: Str) -> Text { printf.replace_control_chars(text) }
 
 fn count_of(divide: Divide, wanted: Standing) -> Int {
   divide.standings.count(standing => standing == wanted)
 }
 
-pub fn totals(divide: Divide) -> Text {
+fn totals(divide: Divide) -> Text {
   train = count_of(divide, :train)
   tested = count_of(divide, :test)
   share = if tested > 0 { " ({percent(tested, train + tested)})" } else { "" }
@@ -23,7 +101,7 @@ pub fn totals(divide: Divide) -> Text {
 
 fn percent(part: Int, whole: Int) -> Text { "{(100.0 * F64(part) / F64(whole)).to_fixed(1)}%" }
 
-pub fn news(change: Change, before: Divide) -> Text {
+fn news(change: Change, before: Divide) -> Text {
   tested = change.arrivals.count(record => record.side == :test)
   var text = "New records: {change.arrivals.size - tested} to train, {tested} to test\n"
   late_tags = change.tags.count(tag => tag.record < before.standings.size)
@@ -32,27 +110,13 @@ pub fn news(change: Change, before: Divide) -> Text {
   text
 }
 
-pub fn ignored_columns(names: [Text]) -> Text {
+fn ignored_columns(names: [Text]) -> Text {
   if names.is_empty() { return "" }
   "Columns that don't link records: {printable(names.join(", "))}\n"
 }
 
-pub fn new_leaks(found: [Leak], limit: Size) -> Text {
+fn new_leaks(found: [Leak], limit: Size) -> Text {
   if found.is_empty() { "No new leaks\n" } else { "New leaks: {withdrawals(found, limit)}" }
-}
-
-// `found` has the leaks of the latest version.
-pub fn nothing_new(latest: Int, found: [Leak], limit: Size) -> Text {
-  text = "Nothing is new, so no version was made.\n"
-  if found.is_empty() { text } else { text + leaks_of(latest, found, limit) }
-}
-
-pub fn leaks_of(version: Int, found: [Leak], limit: Size) -> Text {
-  "Leaks that version {version} found: {withdrawals(found, limit)}"
-}
-
-pub fn repair(version: Int, found: [Leak], limit: Size) -> Text {
-  "Wrote the missing files of version {version}\n" + new_leaks(found, limit)
 }
 
 // Shows at most `limit` of them.
@@ -80,7 +144,7 @@ fn count_labels(divide: Divide) -> Map<Text, Counts> {
 }
 
 // Says how many labels are missing from either side.
-pub fn coverage(divide: Divide) -> Text {
+fn coverage(divide: Divide) -> Text {
   by_label = count_labels(divide)
   untested = by_label.count((_, counts) => counts.test == 0)
   untrained = by_label.count((_, counts) => counts.train == 0)
@@ -88,7 +152,7 @@ pub fn coverage(divide: Divide) -> Text {
 }
 
 // Has a row for each label, rarest first.
-pub fn label_table(divide: Divide) -> Text {
+fn label_table(divide: Divide) -> Text {
   by_label = count_labels(divide).entry_list()
   var rows: List<List<Text>> = [["label", "train", "test", "withdrawn"]]
   for entry in by_label.sorted_by(each => (each.value.train + each.value.test, each.key[..])) {
@@ -99,27 +163,7 @@ pub fn label_table(divide: Divide) -> Text {
   unicode.format_table(rows, [:left, :right, :right, :right])
 }
 
-pub fn settings(test_percent: Int, link_columns: [Text]) -> Text {
-  "Aims to test on {test_percent}% of each label\n"
-    + "Records are linked by: {printable(link_columns.join(", "))}\n"
-}
-
-pub fn screening_summary(found: Screening, kept: Int) -> Text {
-  var text = "Test records spared: {found.spared}\n"
-    + "New leaks that remain: {found.remaining}\n"
-    + "Records kept: {kept}\n"
-    + "Records held back: {found.held.size}\n"
-  for leak in found.averted { text.add("  {printable(leak.chain)}\n") }
-  text
-}
-
-pub fn comparison_summary(found: Comparison) -> Text {
-  var text = "Fair to compare on: {found.fair.size}\n"
-    + "Left out as on only one test list: {found.unshared}\n"
-    + "Left out as since linked to their training: {found.leaked}\n"
-  if found.new_labels > 0 {
-    text.add("Included, with a label that only one was trained on: {found.new_labels}\n")
-  }
-
-  text
+fn settings(ledger: Ledger) -> Text {
+  "Aims to test on {ledger.test_percent}% of each label\n"
+    + "Records are linked by: {printable(ledger.link_columns.join(", "))}\n"
 }
