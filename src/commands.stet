@@ -40,9 +40,9 @@ pub fn add(folder: Path, file: Path, options: AddOptions) -> Text {
 
   // The ledger that's saved has every version of the one that was read, and one more.
   claim before store.save(_, now, _) {
-    last store.load returned (was, _)
-      and continues(now, was)
-      and now.changes.size == was.changes.size + 1
+    last store.load_stamped returned loaded
+      and continues(now, loaded.ledger)
+      and now.changes.size == loaded.ledger.changes.size + 1
   }
 
   // The new version is the change that was planned for the file's rows, and it drops none of them.
@@ -53,9 +53,9 @@ pub fn add(folder: Path, file: Path, options: AddOptions) -> Text {
       and last descriptions.parse(parsed, columns) returned batch
       and parsed == text
       and columns == now.link_columns
-      and last store.load returned (was, _)
+      and last store.load_stamped returned loaded
       and last intake.plan(known, rows, policy) returned change
-      and promises.is_made_of(known, was.changes)
+      and promises.is_made_of(known, loaded.ledger.changes)
       and rows == batch.rows
       and policy.test_percent == now.test_percent
       and (policy.side == :train, policy.side == :test) == (options.trained, options.test)
@@ -69,44 +69,47 @@ pub fn add(folder: Path, file: Path, options: AddOptions) -> Text {
 
   // With --test, every new record is on the test list, and no new group's label goes untrained.
   claim before store.save(_, now, _) {
-    last store.load returned (was, _)
+    last store.load_stamped returned loaded
       and if options.test {
         Divide.after(now.changes) returns divide
-          and intake.tests_arrivals(divide, was.changes.flat_map(change => change.arrivals).size)
+          and intake.tests_arrivals(
+            divide,
+            loaded.ledger.changes.flat_map(change => change.arrivals).size,
+          )
       }
   }
 
   // No column starts to link records until every known record has been described with it.
   claim before store.save(_, now, _) {
-    last store.load returned (was, _)
+    last store.load_stamped returned loaded
       and last descriptions.parse(_, columns) returned batch
       and columns == now.link_columns
-      and (now.link_columns == was.link_columns
-        or every record in was.changes.flat_map(change => change.arrivals) {
+      and (now.link_columns == loaded.ledger.link_columns
+        or every record in loaded.ledger.changes.flat_map(change => change.arrivals) {
           any row in batch.rows { row.id == record.id }
         })
   }
 
   // It takes the lock before it reads the ledger, and doesn't succeed without a sync.
-  claim before store.load(_) { store.lock returned _ }
+  claim before store.load_stamped(_) { store.lock returned _ }
   claim if succeeds and not options.dry_run { store.sync returned _ }
 
   // Neither the ledger nor a version's files are written until the split is found as it was read.
   claim before store.save(place, _, given) {
-    last store.load returned (_, stamp) and place == folder and given == stamp
+    last store.load_stamped returned loaded and place == folder and given == loaded.stamp
   }
 
   claim before store.write_files(_, _, _, _) {
-    last store.load returned (_, stamp)
-      and after intake.plan returned _ { store.is_as_stamped(folder, stamp) }
+    last store.load_stamped returned loaded
+      and after intake.plan returned _ { store.is_as_stamped(folder, loaded.stamp) }
   }
 
   // No version is made until the one before it has its files.
   claim before store.save(_, _, _) {
-    last store.load returned (was, _)
-      and (was.changes.is_empty()
-        or store.has_files(folder, was.changes.size) returned true
-        or store.write_files(folder, was.changes.size) returned _)
+    last store.load_stamped returned loaded
+      and (loaded.ledger.changes.is_empty()
+        or store.has_files(folder, loaded.ledger.changes.size) returned true
+        or store.write_files(folder, loaded.ledger.changes.size) returned _)
   }
 
   // It has told of the leaks in any missing files that it wrote, before it saves and if it fails.
@@ -117,23 +120,23 @@ pub fn add(folder: Path, file: Path, options: AddOptions) -> Text {
   claim before store.write_files(_, version, divide, _) {
     (last store.save(_, now, _) returned _ and identical(divide, now.divide_at(version)))
       or (store.save never called
-        and last store.load returned (was, _)
-        and identical(divide, was.divide_at(version)))
+        and last store.load_stamped returned loaded
+        and identical(divide, loaded.ledger.divide_at(version)))
   }
 
   // A file is accepted without a save only if the ledger already has all of it.
   claim if succeeds and not options.dry_run {
     store.save returned _
-      or (last store.load returned (was, _)
+      or (last store.load_stamped returned loaded
         and last io.read_text(path, _) returned text
         and path == file
-        and has_file(was, text)
-        and every column in options.link { was.link_columns.has(normalized(column)) })
+        and has_file(loaded.ledger, text)
+        and every column in options.link { loaded.ledger.link_columns.has(normalized(column)) })
   }
 
   text = io.read_text(file)
   _lock = store.lock(folder)
-  var (ledger, stamp) = store.load(folder)
+  var store.Stamped { ledger, stamp } = store.load_stamped(folder)
   Plan { batch, before, change, has_new_column } = plan_file(edit ledger, text, options)
   proof promises.rows_are_taken_in(ledger.changes, before.dataset, change, batch.rows)
   has_told = not options.dry_run and finish_latest(folder, ledger, stamp, before)
@@ -237,7 +240,7 @@ pub fn screen(folder: Path, file: Path, options: ScreenOptions) -> Text {
   claim before screening.screen(before, after) {
     last io.read_text(path, _) returned text
       and path == file
-      and last store.load returned (was, _)
+      and last store.load returned was
       and last descriptions.parse(parsed, columns) returned batch
       and parsed == text
       and was.link_columns.is_prefix_of(columns)
@@ -292,7 +295,7 @@ pub fn screen(folder: Path, file: Path, options: ScreenOptions) -> Text {
 // Waits for a running `add`, as a dry run does, and doesn't keep the next one waiting.
 fn load_between_adds(folder: Path) -> Ledger {
   _lock = store.lock(folder)
-  store.load(folder).0
+  store.load(folder)
 }
 
 pub fn list(folder: Path, version: Int, standing: Standing) -> Text {
@@ -306,7 +309,7 @@ pub fn list(folder: Path, version: Int, standing: Standing) -> Text {
 }
 
 pub fn status(folder: Path, wanted: Int?) -> Text {
-  (ledger, _) = store.load(folder)
+  ledger = store.load(folder)
   version = wanted else ledger.latest()
   if version == 0 { return reports.no_versions(ledger) }
   reports.status(ledger, version, ledger.divide_at(version))
@@ -316,14 +319,14 @@ pub fn status(folder: Path, wanted: Int?) -> Text {
 pub fn compare(folder: Path, a: Int, b: Int, as_of: Int?) -> Text {
   // It prints what was picked, and by default counts every link that the ledger has.
   claim if succeeds {
-    last store.load returned (ledger, _)
+    last store.load returned ledger
       and last comparison.compare(compared, earlier, later, known) returned found
       and identical(compared, ledger)
       and (earlier, later, known) == (min(a, b), max(a, b), as_of else ledger.latest())
       and result == lists.render_records(found.known, found.fair)
   }
 
-  (ledger, _) = store.load(folder)
+  ledger = store.load(folder)
   later = max(a, b)
   known = as_of else max(later, ledger.latest())
   if known < later { fail AsOfTooEarly {} }

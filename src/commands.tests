@@ -300,7 +300,7 @@ fn add_to_copy(entries: [Entry], options: AddOptions) {
 }
 
 fn latest_ids(folder: Path, standing: Standing) -> Set<Text> {
-  ids(list(folder, store.load(folder).0.latest(), standing))
+  ids(list(folder, store.load(folder).latest(), standing))
 }
 
 // Returns the test records that a file withdraws from a copy of the split.

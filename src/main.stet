@@ -14,7 +14,7 @@ import ./store
 claim never uses store.save except [commands.add]
 
 // Nothing but printing a list may do without the checks for a damaged ledger and a wrong copy.
-claim never uses ledger.Ledger.decode_unchecked except [store.load, store.load_list]
+claim never uses ledger.Ledger.decode_unchecked except [store.load_stamped, store.load_list]
 
 // Assigns a growing dataset's records to training and test sets, permanently.
 data Options {

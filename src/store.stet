@@ -33,6 +33,8 @@ pub fn Problem.message(self) -> Text {
 // What a split was when it was loaded: the hash of ledger.json, and its latest version.
 pub data Stamp { hash: u64, latest: Size }
 
+pub data Stamped { ledger: Ledger, stamp: Stamp }
+
 fn ledger_path(folder: Path) -> Path { "{folder}/ledger.json" }
 
 fn version_path(folder: Path, version: Int) -> Path { "{folder}/v{version}" }
@@ -92,25 +94,36 @@ spec fn agrees_with_newest(folder: Path, ledger: Ledger, standing: Standing) -> 
   }
 }
 
+// For a command that won't save the ledger. It makes all the same checks.
+pub fn load(folder: Path) -> Ledger {
+  claim if succeeds {
+    last load_stamped(place) returned stamped
+      and place == folder
+      and identical(result, stamped.ledger)
+  }
+
+  load_stamped(folder).ledger
+}
+
 // Refuses a ledger that was put back from an older copy or from another split. It wouldn't know
 // what the versions beside it trained on, or the leaks that they found.
-pub fn load(folder: Path) -> (Ledger, Stamp) {
+pub fn load_stamped(folder: Path) -> Stamped {
   // The ledger has every version that has a folder beside it.
   claim if succeeds {
     last io.list_names(listed) returned names and listed == folder and every name in names {
-      if version_of(name) is some(version) { version <= result.0.changes.size }
+      if version_of(name) is some(version) { version <= result.ledger.changes.size }
     }
   }
 
   claim if succeeds {
-    every standing: Standing { agrees_with_newest(folder, result.0, standing) }
+    every standing: Standing { agrees_with_newest(folder, result.ledger, standing) }
   }
 
   claim if succeeds {
-    result.0.is_sealed()
-      and result.1.latest == result.0.changes.size
+    result.ledger.is_sealed()
+      and result.stamp.latest == result.ledger.changes.size
       and any Ledger.decode(saved) returned ledger {
-        result.1.hash == xxh.xxh64(saved) and identical(result.0, ledger)
+        result.stamp.hash == xxh.xxh64(saved) and identical(result.ledger, ledger)
       }
   }
 
@@ -129,7 +142,7 @@ pub fn load(folder: Path) -> (Ledger, Stamp) {
     fail Problem.list_differs(version, standing)
   }
 
-  (ledger, stamp)
+  Stamped { ledger, stamp }
 }
 
 // Says that the ledger has been read and has the stamp's hash, and that no later folder was seen.
