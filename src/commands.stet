@@ -2,7 +2,7 @@
 import cli
 import io
 import ./comparison
-import ./dataset { Change }
+import ./dataset { Side }
 import ./descriptions { normalized }
 import ./divide { Divide, Standing }
 import ./intake
@@ -11,6 +11,7 @@ import ./ledger { Ledger, continues }
 import ./lists
 import ./placement { Percent }
 import ./promises { has_file }
+import ./proposals { Proposal, Request, latest_leaks, propose }
 import ./reports
 import ./screening
 import ./store
@@ -34,6 +35,11 @@ pub data AddOptions {
 } where not (test and trained), "--test and --trained can't be used together"
 
 pub AddOptions is cli.Cli { link as "--link COLUMN" }
+
+fn AddOptions.request(self) -> Request {
+  side: Side? = if @trained { :train } else if @test { :test } else { none }
+  Request { link: @link, relabel: @relabel, side }
+}
 
 pub fn add(folder: Path, file: Path, options: AddOptions) -> Text {
   claim if options.dry_run { io.save never called and io.make_folders never called }
@@ -137,13 +143,11 @@ pub fn add(folder: Path, file: Path, options: AddOptions) -> Text {
   text = io.read_text(file)
   _lock = store.lock(folder)
   var store.Stamped { ledger, stamp } = store.load_stamped(folder)
-  Plan { batch, before, change, has_new_column } = plan_file(edit ledger, text, options)
+  Proposal { batch, before, change, recap } = propose(edit ledger, text, options.request())
   proof promises.rows_are_taken_in(ledger.changes, before.dataset, change, batch.rows)
-  has_told = not options.dry_run and finish_latest(folder, ledger, stamp, before)
-  if change.is_empty() and not has_new_column {
-    // The run that made the latest version may have stopped before it told of its leaks.
-    untold = if has_told { [] } else { latest_leaks(ledger, before) }
-    return reports.nothing_new(ledger.latest(), untold)
+  has_told = not options.dry_run and finish_latest(folder, ledger, stamp, before, recap)
+  if recap is some(found) {
+    return reports.nothing_new(ledger.latest(), if has_told { [] } else { found })
   }
 
   after = ledger.append(change)
@@ -158,36 +162,20 @@ pub fn add(folder: Path, file: Path, options: AddOptions) -> Text {
   if options.dry_run { reports.dry_run(version) } else { reports.added(version) }
 }
 
-// What adding a file would do to `before`, the latest version.
-data Plan { batch: descriptions.Batch, before: Divide, change: Change, has_new_column: Bool }
-
-// Refuses a file that can't be added. The ledger gains any new link column, but no version.
-fn plan_file(edit ledger: Ledger, text: Str, options: AddOptions) -> Plan {
-  proved require ledger.is_sealed()
-
-  has_new_column = ledger.link_by(options.link)
-  batch = descriptions.parse(text, ledger.link_columns)
-  before = ledger.divide_at(ledger.latest())
-  policy = intake.Policy {
-    test_percent: ledger.test_percent,
-    may_relabel: options.relabel,
-    side: if options.trained { :train } else if options.test { :test } else { none },
-  }
-
-  change = intake.plan(before.dataset, batch.rows, policy)
-  if has_new_column { intake.check_all_described(before.dataset, batch.rows) }
-  if options.test { intake.check_testable(before, ledger.divide_with(change)) }
-  Plan { batch, before, change, has_new_column }
-}
-
 // A run that stopped after it saved the ledger hasn't written its files, or reported its leaks.
 // This tells of them at once, so nothing that follows can lose them. It returns whether it had to.
-fn finish_latest(folder: Path, ledger: Ledger, stamp: store.Stamp, latest: Divide) -> Bool {
+fn finish_latest(
+  folder: Path,
+  ledger: Ledger,
+  stamp: store.Stamp,
+  latest: Divide,
+  recap: List<leaks.Leak>?,
+) -> Bool {
   version = ledger.latest()
   store.sync(folder, version)
   if version == 0 or store.has_files(folder, version) { return false }
 
-  found = latest_leaks(ledger, latest)
+  found = recap else latest_leaks(ledger, latest)
   store.check_unchanged(folder, stamp)
   write_version(folder, version, latest, found)
   tell(reports.repair(version, found))
@@ -217,11 +205,6 @@ fn write_version(folder: Path, version: Int, divide: Divide, found: [leaks.Leak]
 
     fail e
   }
-}
-
-fn latest_leaks(ledger: Ledger, latest: Divide) -> List<leaks.Leak> {
-  if ledger.latest() == 0 { return [] }
-  leaks.find(ledger.divide_at(ledger.latest() - 1), latest)
 }
 
 pub data ScreenOptions {
@@ -270,19 +253,8 @@ pub fn screen(folder: Path, file: Path, options: ScreenOptions) -> Text {
 
   text = io.read_text(file)
   var ledger = load_between_adds(folder)
-  dry_run = AddOptions {
-    dry_run: true,
-    relabel: options.relabel,
-    trained: false,
-    test: false,
-    link: options.link,
-  }
-
-  Plan { batch, before, change, has_new_column } = plan_file(edit ledger, text, dry_run)
-
-  // A dry run reads the version before the latest here, and refuses a ledger if that's damaged.
-  if change.is_empty() and not has_new_column { _ = latest_leaks(ledger, before) }
-
+  request = Request { link: options.link, relabel: options.relabel }
+  Proposal { batch, before, change, .. } = propose(edit ledger, text, request)
   after = ledger.append(change)
   found = screening.screen(before, after)
   held = Set.of(found.held.map(number => after.dataset.records[number].id))
