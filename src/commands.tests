@@ -5,6 +5,7 @@ import random
 import system { FakeDisk, FakeStdout }
 import unicode
 import xxh
+import ./leaks
 
 with Fs, Disk, FileInfo, FileControl = FakeDisk.new(), Stdout, Console = FakeStdout.new()
 

@@ -2,6 +2,7 @@
 import cli
 import io
 import system
+import ./adding
 import ./commands
 import ./descriptions
 import ./divide { Standing }
@@ -10,8 +11,9 @@ import ./ledger
 import ./placement { Percent }
 import ./store
 
-// Only `add` replaces the ledger, and its claim says how.
-claim never uses store.save except [commands.add]
+// Only `add` replaces the ledger, and the claims on these two functions say how.
+claim never uses store.save except [adding.add]
+claim never uses adding.add except [commands.add]
 
 // Nothing but printing a list may do without the checks for a damaged ledger and a wrong copy.
 claim never uses ledger.Ledger.decode_unchecked except [store.load_stamped, store.load_list]

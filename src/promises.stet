@@ -1,10 +1,11 @@
 // What the ledger owes to the files that were added to it. This module has only claims.
 import ./dataset { Change, Dataset, keeps_assignments }
-import ./descriptions { Batch, Description, describes_text }
+import ./descriptions { Batch, Description, describes_text, normalized }
 import ./divide { Divide }
 import ./intake { Policy, has_row, takes_in }
 import ./ledger { Ledger }
 import ./links { are_linked }
+import ./proposals { Request }
 
 // Says that these changes brought in the row's record, and each of its links.
 pub spec fn have_row(changes: [Change], row: Description) -> Bool {
@@ -13,7 +14,7 @@ pub spec fn have_row(changes: [Change], row: Description) -> Bool {
 }
 
 // Says that the ledger has every record in this CSV text, with each of its links.
-pub spec fn has_file(ledger: Ledger, text: Str) -> Bool {
+spec fn has_file(ledger: Ledger, text: Str) -> Bool {
   opaque
   any batch: Batch {
     describes_text(batch.rows, text, ledger.link_columns)
@@ -26,6 +27,43 @@ pub spec fn is_made_of(dataset: Dataset, changes: [Change]) -> Bool {
   dataset.records.size == changes.flat_map(change => change.arrivals).size
     and keeps_assignments(changes.flat_map(change => change.arrivals), dataset.records)
     and dataset.tags == changes.flat_map(change => change.tags)
+}
+
+// Says that the ledger has all of this text, and links by each column that was asked for.
+pub spec fn has_request(ledger: Ledger, text: Str, request: Request) -> Bool {
+  has_file(ledger, text)
+    and every column in request.link { ledger.link_columns.has(normalized(column)) }
+}
+
+// Says that the last version of `now` is the change that was planned for the text's rows, from what
+// `was` knew and with the request's options.
+pub spec fn ends_with_plan(now: Ledger, was: Ledger, text: Str, request: Request) -> Bool {
+  last descriptions.parse(parsed, columns) returned batch
+    and parsed == text
+    and columns == now.link_columns
+    and last intake.plan(known, rows, policy) returned change
+    and is_made_of(known, was.changes)
+    and rows == batch.rows
+    and policy.test_percent == now.test_percent
+    and policy.side == request.side
+    and policy.may_relabel == request.relabel
+    and now.changes.last() == change
+}
+
+// Says that `now` has no new link column, unless the file describes every known record with it.
+pub spec fn describes_before_linking(now: Ledger, was: Ledger) -> Bool {
+  last descriptions.parse(_, columns) returned batch
+    and columns == now.link_columns
+    and (now.link_columns == was.link_columns
+      or every record in was.changes.flat_map(change => change.arrivals) {
+        any row in batch.rows { row.id == record.id }
+      })
+}
+
+// Says that every record since `was` is on the test list, and no new group's label goes untrained.
+pub spec fn tests_new_records(now: Ledger, was: Ledger) -> Bool {
+  Divide.after(now.changes) returns divide
+    and intake.tests_arrivals(divide, was.changes.flat_map(change => change.arrivals).size)
 }
 
 pub proof fn rows_are_taken_in(

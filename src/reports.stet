@@ -7,6 +7,7 @@ import ./divide { Divide, Standing }
 import ./leaks { Leak }
 import ./ledger { Ledger }
 import ./lists
+import ./proposals { Proposal }
 import ./screening { Screening }
 
 // The rest are in leaks.csv.
@@ -14,29 +15,23 @@ const leaks_shown = 10
 
 pub fn started(ledger: Ledger) -> Text { "Started a split\n" + settings(ledger) }
 
-// What `add` says of a version that it has made, or that a dry run would make.
-pub data NewVersion {
-  number: Int,
-  before: read Divide,
-  after: read Divide,
-  change: read Change,
-  found: [Leak],
-  ignored_columns: [Text],
+// The proposal has made this version, which is `after`, and `found` has its leaks.
+pub fn added(version: Int, proposal: Proposal, after: Divide, found: [Leak]) -> Text {
+  summary(version, proposal, after, new_leaks(found, leaks_shown))
 }
-
-pub fn added(version: NewVersion) -> Text { summary(version, leaks_shown) }
 
 // A dry run writes no leaks.csv, so it shows every leak.
-pub fn dry_run(version: NewVersion) -> Text {
-  summary(version, version.found.size) + "This was a dry run, so nothing was saved.\n"
+pub fn dry_run(version: Int, proposal: Proposal, after: Divide, found: [Leak]) -> Text {
+  summary(version, proposal, after, new_leaks(found, found.size))
+    + "This was a dry run, so nothing was saved.\n"
 }
 
-fn summary(version: NewVersion, leak_limit: Size) -> Text {
-  "Version {version.number}: {totals(version.after)}"
-    + news(version.change, version.before)
-    + coverage(version.after)
-    + new_leaks(version.found, leak_limit)
-    + ignored_columns(version.ignored_columns)
+fn summary(version: Int, proposal: Proposal, after: Divide, leak_lines: Str) -> Text {
+  "Version {version}: {totals(after)}"
+    + news(proposal.change, proposal.before)
+    + coverage(after)
+    + leak_lines
+    + ignored_columns(proposal.batch.ignored_columns)
 }
 
 // `found` has the leaks of the latest version.

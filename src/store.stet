@@ -96,6 +96,7 @@ spec fn agrees_with_newest(folder: Path, ledger: Ledger, standing: Standing) -> 
 
 // For a command that won't save the ledger. It makes all the same checks.
 pub fn load(folder: Path) -> Ledger {
+  claim if succeeds { result.is_sealed() }
   claim if succeeds {
     last load_stamped(place) returned stamped
       and place == folder
