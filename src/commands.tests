@@ -6,6 +6,7 @@ import system { FakeDisk, FakeStdout }
 import unicode
 import xxh
 import ./leaks
+import ./testability
 
 with Fs, Disk, FileInfo, FileControl = FakeDisk.new(), Stdout, Console = FakeStdout.new()
 
@@ -357,7 +358,7 @@ fn check_testing(entries: [Entry], before: Release, options: AddOptions) -> Text
   whole = before.including(entries)
   linked = whole.reach(before.train).difference(Set.of(before.order)).keys().sorted()
   if linked.min_by(id => whole.distance(id, Set()) else panic("it's linked")) is some(nearest) {
-    expect add("split", "month.csv", options) fails intake.Problem.linked_to_training(
+    expect add("split", "month.csv", options) fails testability.Problem.linked_to_training(
       linked.size,
       leaks.Leak { id: nearest, .. },
     )
@@ -368,7 +369,7 @@ fn check_testing(entries: [Entry], before: Release, options: AddOptions) -> Text
   untrained = in_new_groups.filter(id => whole.count(before.train, whole.labels[id]) == 0)
   if untrained.first() is some(first) {
     labels = Set.of(untrained.map(id => whole.labels[id]))
-    expect add("split", "month.csv", options) fails intake.Problem.untrained_labels(
+    expect add("split", "month.csv", options) fails testability.Problem.untrained_labels(
       labels.size,
       dataset.Record { id: first, .. },
     )
@@ -418,7 +419,11 @@ fn add_month(month: Month, edit entries: List<Entry>, before: Release) -> (Text,
 
   missing = before.order.filter(id => entries.all(entry => entry.id != id))
   if month.link_hash and not before.has_hash and missing.first() is some(first) {
-    expect add("split", "month.csv", options) fails intake.Problem.undescribed(missing.size, first)
+    expect add("split", "month.csv", options) fails proposals.Undescribed {
+      count: missing.size,
+      first,
+    }
+
     entries.extend(missing.map(id => before.entry_again(id)))
     save_month(entries)
   }

@@ -1,8 +1,7 @@
 // Works out the change that a batch of descriptions makes to the dataset.
 import ./dataset { Change, Correction, Dataset, Record, Side }
 import ./descriptions { Description }
-import ./divide { Divide, is_exposed }
-import ./leaks { Leak }
+import ./divide { is_exposed }
 import ./links { Tag, are_linked, find_groups }
 import ./placement { Group, Percent, Tally }
 import ./spellings { Respelling, find_respelling, has_value, is_respelling }
@@ -12,9 +11,6 @@ pub type Problem =
   | changed_label(row: Description, old_label: Text)
   | has_test_records
   | respelled(Respelling)
-  | undescribed(count: Size, first: Text)
-  | linked_to_training(count: Size, nearest: Leak)
-  | untrained_labels(count: Size, first: Record)
 
 pub fn Problem.message(self) -> Text {
   match self {
@@ -25,15 +21,6 @@ pub fn Problem.message(self) -> Text {
         + "if that's a correction, use --relabel"
     :has_test_records => "--trained can only be used before the split has test records"
     :respelled(respelling) => respelling.message()
-    :undescribed(count, first) =>
-      "a new link column needs a row for every known record, but the file is missing "
-        + "{count.with_noun("record", "records")}, starting with {first}"
-    :linked_to_training(count, nearest) =>
-      "--test can't be used, as {count.with_noun("new record is", "new records are")} linked to "
-        + "training: {nearest.chain}; leave {nearest.id} out, or correct the links"
-    :untrained_labels(count, first) =>
-      "--test would leave {count.with_noun("label", "labels")} with nothing to train on, starting "
-        + "with '{first.label}' on {first.id}; leave that label's records out, or train on others first"
   }
 }
 
@@ -128,89 +115,6 @@ pub fn plan(known: Dataset, rows: [Description], policy: Policy) -> Change {
   }
 
   change
-}
-
-// A new link column can't link a record that hasn't been described with it.
-pub fn check_all_described(known: Dataset, rows: [Description]) {
-  claim succeeds == every record in known.records {
-    any row in rows { row.id == record.id }
-  }
-
-  described = Set.of(rows.map(row => row.id[..]))
-  missing = known.records.filter(record => not described.has(record.id))
-  if missing.first() is some(first) { fail Problem.undescribed(missing.size, first.id) }
-}
-
-// Says that a record has no link to any of the first `known` to arrive, and isn't one of them.
-spec fn is_in_new_group(divide: Divide, known: Int, number: Int) -> Bool {
-  every other in 0..known { not are_linked(divide.dataset.tags, number, other) }
-}
-
-spec fn is_trained_on(divide: Divide, label: Text) -> Bool {
-  any record in divide.dataset.records { record.side == :train and record.label == label }
-}
-
-// Says that all but the first `known` records are on the test list, and that each label in a new
-// group is trained on.
-pub spec fn tests_arrivals(divide: Divide, known: Int) -> Bool {
-  every number, record in divide.dataset.records {
-    if number >= known {
-      divide.standings[number] == :test
-        and (is_trained_on(divide, record.label) or not is_in_new_group(divide, known, number))
-    }
-  }
-}
-
-// `after` is the version that follows `before`, with every arrival on the test side. What can't be
-// tested is refused and not trained on, since one picture would cost its whole group for good.
-pub fn check_testable(before: Divide, after: Divide) {
-  proved require before.standings.size <= after.standings.size
-  proved require every number, record in after.dataset.records {
-    if number >= before.standings.size { record.side == :test }
-  }
-
-  claim succeeds == tests_arrivals(after, before.standings.size)
-
-  known = before.standings.size
-  linked = after.list(:withdrawn).filter(number => number >= known)
-  if not linked.is_empty() {
-    fail Problem.linked_to_training(linked.size, leaks.nearest(before, after.dataset, linked))
-  }
-
-  untrained = find_untrained(after, known).map(number => after.dataset.records[number])
-  if untrained.first() is some(first) {
-    fail Problem.untrained_labels(Set.of(untrained.map(record => record.label)).size, first)
-  }
-}
-
-// Returns the records whose label isn't trained on, in the groups that have no `known` record.
-fn find_untrained(divide: Divide, known: Size) -> List<Size> {
-  proved require known <= divide.standings.size
-  claim every number in result { known <= number < divide.standings.size }
-  claim every number, record in divide.dataset.records {
-    result.has(number)
-      == (is_in_new_group(divide, known, number) and not is_trained_on(divide, record.label))
-  }
-
-  records = divide.dataset.records
-  trained = Set.of(divide.list(:train).map(number => records[number].label[..]))
-  prove every number, record in records {
-    if record.side == :train {
-      divide.list(:train).has(number) and trained.has(record.label)
-    }
-  }
-
-  prove every record in records {
-    trained.has(record.label) == is_trained_on(divide, record.label)
-  }
-
-  groups = find_groups(records.size, divide.dataset.tags)
-  var untrained = List<Size>()
-  for number, record in records {
-    if groups[number] >= known and not trained.has(record.label) { untrained.push(number) }
-  }
-
-  untrained
 }
 
 // Returns the new records, tags and labels. The records are in training until they've been placed.

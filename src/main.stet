@@ -9,7 +9,9 @@ import ./divide { Standing }
 import ./intake
 import ./ledger
 import ./placement { Percent }
+import ./proposals
 import ./store
+import ./testability
 
 // Only `add` replaces the ledger, and the claims on these two functions say how.
 claim never uses store.save except [adding.add]
@@ -73,7 +75,9 @@ fn main() -> u8 {
       descriptions.Problem(problem) => problem.message()
       intake.Problem(problem) => problem.message()
       ledger.Problem(problem) => problem.message()
+      proposals.Undescribed(problem) => problem.message()
       store.Problem(problem) => problem.message()
+      testability.Problem(problem) => problem.message()
     })
   }
 

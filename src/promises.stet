@@ -6,6 +6,7 @@ import ./intake { Policy, has_row, takes_in }
 import ./ledger { Ledger }
 import ./links { are_linked }
 import ./proposals { Request }
+import ./testability
 
 // Says that these changes brought in the row's record, and each of its links.
 pub spec fn have_row(changes: [Change], row: Description) -> Bool {
@@ -63,7 +64,7 @@ pub spec fn describes_before_linking(now: Ledger, was: Ledger) -> Bool {
 // Says that every record since `was` is on the test list, and no new group's label goes untrained.
 pub spec fn tests_new_records(now: Ledger, was: Ledger) -> Bool {
   Divide.after(now.changes) returns divide
-    and intake.tests_arrivals(divide, was.changes.flat_map(change => change.arrivals).size)
+    and testability.tests_arrivals(divide, was.changes.flat_map(change => change.arrivals).size)
 }
 
 pub proof fn rows_are_taken_in(
