@@ -60,13 +60,21 @@ pub fn Dataset.after(changes: [Change]) -> Dataset {
 
   if tags.any(tag => tag.record >= records.size) { fail InvalidChange.unknown_record }
   for change in changes {
-    for correction in change.corrections {
-      if correction.record >= records.size { fail InvalidChange.unknown_record }
-      records[correction.record].label = correction.label
+    if change.corrections.any(each => each.record >= records.size) {
+      fail InvalidChange.unknown_record
     }
+
+    records = corrected(records, change.corrections)
   }
 
   Dataset { records, tags, numbers }
+}
+
+pub fn corrected(take records: List<Record>, corrections: [Correction]) -> List<Record> {
+  claim result.size == (old records).size and keeps_assignments(old records, result)
+
+  for correction in corrections { records[correction.record].label = correction.label }
+  records
 }
 
 // A later version has every record of an earlier one, with the same number, id and side.

@@ -19,16 +19,26 @@ pub fn find_exposed(records: [Record], tags: [Tag], count: Size) -> List<Bool> {
   claim every number, exposed in result { exposed == is_exposed(records, tags, number, count) }
 
   groups = find_groups(records.size, tags)
-  var has_training = List.filled(groups.size, false)
-  for number in 0..count {
-    invariant has_training.size == groups.size and every group, has in has_training {
-      has == any other in 0..number { records[other].side == :train and groups[other] == group }
-    }
+  has_training = find_trained_groups(records[..count], groups)
+  groups.map(group => has_training[group])
+}
 
-    if records[number].side == :train { has_training[groups[number]] = true }
+// Marks each group that has one of these records in training. `groups` may go on past them.
+pub fn find_trained_groups(records: [Record], groups: [Size]) -> List<Bool> {
+  claim result.size == groups.size and every group, has in result {
+    has == any number, record in records { record.side == :train and groups.get(number) == group }
   }
 
-  groups.map(group => has_training[group])
+  var has_training = List.filled(groups.size, false)
+  for number, record in records {
+    invariant has_training.size == groups.size and every group, has in has_training {
+      has == any other in 0..number { records[other].side == :train and groups.get(other) == group }
+    }
+
+    if record.side == :train { has_training[groups[number]] = true }
+  }
+
+  has_training
 }
 
 // One version's dataset, with the list that each of its records is on.
@@ -55,7 +65,7 @@ pub fn Divide.after(changes: [Change]) -> Divide {
   Divide { dataset, standings }
 }
 
-fn standing(record: Record, is_linked_to_training: Bool) -> Standing {
+pub fn standing(record: Record, is_linked_to_training: Bool) -> Standing {
   if record.side == :train { :train } else if is_linked_to_training { :withdrawn } else { :test }
 }
 

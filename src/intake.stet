@@ -1,9 +1,9 @@
-// Works out the change that a batch of descriptions makes to the dataset.
+// Finds what's new in a batch of descriptions, as a change to the dataset.
+import ./arrivals { costs_no_test_record }
 import ./dataset { Change, Correction, Dataset, Record, Side }
 import ./descriptions { Description }
-import ./divide { is_exposed }
-import ./links { Tag, are_linked, find_groups }
-import ./placement { Group, Percent, Tally }
+import ./links { Tag }
+import ./placement { Percent }
 import ./spellings { Respelling, find_respelling, has_value, is_respelling }
 
 pub type Problem =
@@ -28,8 +28,9 @@ pub data Policy {
   test_percent: Percent,
   // A changed label may mean that an id was reused for another picture, so it has to be asked for.
   may_relabel: Bool = false,
-  // The side for every arrival, if one was asked for. Training is for a batch that models from
-  // before the split have been trained on.
+  // The side for every arrival, whatever its links and the share: training for --trained, when
+  // models from before the split have seen the batch, and test for --test, which the caller then
+  // has to pass through `testability.check`. With none, `arrivals.place` chooses.
   side: Side? = none,
 }
 
@@ -75,19 +76,6 @@ spec fn respells_nothing(known: Dataset, change: Change) -> Bool {
   }
 }
 
-// Says that the arrivals' sides cost no test record: one that's linked to an arrival in training is
-// linked to a known training record too.
-pub spec fn costs_no_test_record(known: Dataset, change: Change) -> Bool {
-  (count, tags) = (known.records.size, known.tags + change.tags)
-  every number, record in known.records {
-    every at, arrival in change.arrivals {
-      if record.side == :test and arrival.side == :train and are_linked(tags, number, count + at) {
-        is_exposed(known.records, tags, number, count)
-      }
-    }
-  }
-}
-
 // The result doesn't depend on the order of the rows, and is empty if they say nothing new.
 pub fn plan(known: Dataset, rows: [Description], policy: Policy) -> Change {
   claim if succeeds { takes_in(known, result, rows) }
@@ -111,7 +99,7 @@ pub fn plan(known: Dataset, rows: [Description], policy: Policy) -> Change {
   if policy.side is some(side) {
     for edit arrival in change.arrivals { arrival.side = side }
   } else {
-    place_arrivals(known, edit change, policy.test_percent)
+    arrivals.place(known, edit change, policy.test_percent)
   }
 
   change
@@ -197,79 +185,5 @@ fn add_new_tags(edit tags: List<Tag>, edit seen: Set<Tag>, record: Size, rows: [
   for (column, value) in rows.flat_map(row => row.links).sorted() {
     tag = Tag { record, column, value }
     if seen.add(tag) { tags.push(tag) }
-  }
-}
-
-// An arrival that's linked to training joins it, and one that's linked only to test records joins
-// them. The rest form new groups, whose sides are open to choice.
-fn place_arrivals(known: Dataset, edit change: Change, test_percent: Percent) {
-  // It changes nothing but their sides.
-  claim change.tags == old change.tags and change.arrivals.size == old change.arrivals.size
-  claim every at, was in old change.arrivals {
-    change.arrivals[at].id == was.id and change.arrivals[at].label == was.label
-  }
-
-  claim costs_no_test_record(known, change)
-
-  known_count = known.records.size
-  groups = find_groups(known_count + change.arrivals.size, known.tags + change.tags)
-  var has_training = List.filled(known_count, false)
-  for number, record in known.records {
-    invariant has_training.size == known_count and every group, has in has_training {
-      if has {
-        any other, trained in known.records { trained.side == :train and groups[other] == group }
-      }
-    }
-
-    if record.side == :train { has_training[groups[number]] = true }
-  }
-
-  var labels = known.records.map(record => record.label[..])
-  for correction in change.corrections { labels[correction.record] = correction.label[..] }
-
-  var settled = Map<Text, Tally>()
-  for number, record in known.records {
-    is_withdrawn = record.side == :test and has_training[groups[number]]
-    if not is_withdrawn {
-      settled.get_or_insert(labels[number], Tally {}).add(record.side, 1)
-    }
-  }
-
-  var new_groups = Map<Size, Group>()
-  for at, edit arrival in change.arrivals {
-    invariant every group, _ in new_groups { group >= known_count }
-
-    group = groups[known_count + at]
-    if group < known_count {
-      arrival.side = if has_training[group] { :train } else { :test }
-      settled.get_or_insert(arrival.label, Tally {}).add(arrival.side, 1)
-    } else {
-      edit new_group = new_groups.get_or_insert(group, Group { name: arrival.id, labels: Map() })
-      new_group.labels.increment(arrival.label)
-    }
-  }
-
-  sides = placement.place(new_groups.values(), settled, test_percent)
-  var side_of_group = Map<Size, Side>()
-  for at, group in new_groups.keys() { side_of_group[group] = sides[at] }
-  prove every group, _ in side_of_group { group >= known_count }
-  for at, edit arrival in change.arrivals {
-    invariant follows_links(change.arrivals, change.arrivals.size, groups, has_training)
-
-    if side_of_group.get(groups[known_count + at]) is some(side) { arrival.side = side }
-  }
-}
-
-// Says that each of the first `count` arrivals only trains in a known group if that has training.
-spec fn follows_links(
-  arrivals: [Record],
-  count: Int,
-  groups: [Size],
-  has_training: [Bool],
-) -> Bool {
-  every at, arrival in arrivals {
-    if at < count and arrival.side == :train and groups.get(has_training.size + at) is some(group) {
-      has_training.get(group) != false
-    }
   }
 }
