@@ -3,9 +3,10 @@
 import cli
 import io
 import ./adding
+import ./cells { LinkColumn, normalized }
 import ./comparison
 import ./dataset { Side }
-import ./descriptions { normalized }
+import ./descriptions
 import ./divide { Divide, Standing }
 import ./intake
 import ./ledger { Ledger }
@@ -28,11 +29,11 @@ pub fn init(folder: Path, link_columns: [Text], test_percent: Percent) -> Text {
 }
 
 pub data AddOptions {
-  dry_run: Bool,  // show what would happen, and save nothing
-  relabel: Bool,  // accept corrections to the labels of known records
-  trained: Bool,  // put them all in training, as earlier models have seen them
-  test: Bool,  // put this file's new records on the test list, even over the test share
-  link: List<descriptions.LinkColumn>,  // link by this column too; every known record needs a row
+  dry_run: Bool,           // show what would happen, and save nothing
+  relabel: Bool,           // accept corrections to the labels of known records
+  trained: Bool,           // put them all in training, as earlier models have seen them
+  test: Bool,              // put this file's new records on the test list, even over the test share
+  link: List<LinkColumn>,  // link by this column too; every known record needs a row
 } where not (test and trained), "--test and --trained can't be used together"
 
 pub AddOptions is cli.Cli { link as "--link COLUMN" }
@@ -73,9 +74,9 @@ pub fn add(folder: Path, file: Path, options: AddOptions) -> Text {
 }
 
 pub data ScreenOptions {
-  held: Bool,                           // print the rows that are held back instead
-  relabel: Bool,                        // accept corrections to the labels of known records
-  link: List<descriptions.LinkColumn>,  // link by this column too; every known record needs a row
+  held: Bool,              // print the rows that are held back instead
+  relabel: Bool,           // accept corrections to the labels of known records
+  link: List<LinkColumn>,  // link by this column too; every known record needs a row
 }
 
 pub ScreenOptions is cli.Cli { link as "--link COLUMN" }

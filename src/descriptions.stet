@@ -3,7 +3,7 @@ part proofs/descriptions
 
 import csv
 import unicode
-import ./invisibles
+import ./cells { is_placeholder, normalized, shown }
 
 // One row. `links` has a column's name and its value for each link cell that isn't empty.
 pub data Description { line: Size, id: Text, label: Text, links: List<(Text, Text)> }
@@ -24,51 +24,10 @@ pub fn Problem.message(self) -> Text {
     :second_header(line) => "line {line}: this is a second header; add each file by itself"
     :empty_cell(line, column) => "line {line}: the {column} is empty"
     :placeholder(line, column, value) =>
-      "line {line}: '{invisibles.shown(value)}' would link every record whose {column} is unknown; "
+      "line {line}: '{shown(value)}' would link every record whose {column} is unknown; "
         + "leave the cell empty"
   }
 }
-
-// What exports write for a missing value. Links are permanent, so taking one of these as a plant's
-// name could cost the whole test set.
-const placeholders: List<Text> = [
-  "na",
-  "n/a",
-  "<na>",
-  "nan",
-  "null",
-  `\n`,
-  "none",
-  "undefined",
-  "unknown",
-  "-",
-  "?",
-]
-
-fn is_placeholder(value: Str) -> Bool {
-  is_formula_error(value) or invisibles.is_disguised_blank(value) or placeholders.has(value)
-}
-
-// A formula that fails leaves a cell such as #NV or #DIV/0!, by the spreadsheet's language, or one
-// such as Err:502 in LibreOffice.
-fn is_formula_error(value: Str) -> Bool {
-  if value.strip_prefix("err:") is some(code) {
-    return not code.is_empty() and code.bytes.all(byte => byte.is_digit())
-  }
-
-  value.starts_with("#")
-    and (value.ends_with("!")
-      or value.ends_with("?")
-      or not value.bytes.any(byte => byte.is_digit()))
-}
-
-// The form in which column names and link values are compared. A link that's missed is a leak, so
-// "P12" and " p12" have to match.
-pub fn normalized(text: Str) -> Text { unicode.name_key(text) }
-
-pub type LinkColumn = Text where is_link_column(it), "has to name a column other than id and label"
-
-fn is_link_column(name: Str) -> Bool { normalized(name) is not ("" | "id" | "label") }
 
 // Says that these are the cells of a CSV text, by the csv package's own definition.
 pub spec fn is_table_of(table: [List<Text>], text: Str) -> Bool {

@@ -1,36 +1,12 @@
 import random
 
-fn read(text: Str) -> Batch { parse(text, ["plant", "visit"]) }
+pub fn read(text: Str) -> Batch { parse(text, ["plant", "visit"]) }
 
 test "columns are found by name, and link values are normalized" {
   batch = read("\u{feff}Visit,path, ID ,label,plant\r\n,x.jpg, A1 ,\"Oak, red\", P7\r\n,,,,\r\n")
   expect batch.rows
     == [Description { line: 2, id: "A1", label: "Oak, red", links: [("plant", "p7")] }]
   expect batch.ignored_columns == ["path"]
-}
-
-test "an accent matches however it was typed" {
-  rows = read("id,label,plant,visit\na,oak,Ch\u{ea}ne,\nb,oak,che\u{302}ne,\n").rows
-  expect rows[0].links == rows[1].links
-}
-
-// The claims use `normalized` too, so they wouldn't notice if it merged two plants.
-test "link values that differ by more than case are kept apart" {
-  long = "0123456789abcdef".repeat(8)
-  values: List<Text> = [
-    "p1",
-    "p01",
-    "p_1",
-    "p-1",
-    "p.1",
-    "p 1",
-    "p1.0",
-    "chene",
-    "ch\u{ea}ne",
-    "{long}0",
-    "{long}1",
-  ]
-  for value in values { expect normalized("\u{a0} {value.upper_ascii()}\t") == value }
 }
 
 test "a missing column is refused, since it could hide a link" {
@@ -54,7 +30,7 @@ test "a bad row is refused with its line" {
   })
 }
 
-fn refusal(text: Str) -> Text? {
+pub fn refusal(text: Str) -> Text? {
   _ = read(text) catch problem { return problem.message() }
   none
 }
@@ -85,94 +61,6 @@ test "a record that only resembles a header is read" {
   // The first is a picture of a plant's label, from Indonesia.
   row = each("r1,label,p,v,ID", "r1,label,plant,visit,", "id,oak,plant,visit,")
   expect read("id,label,plant,visit,country\n{row}\n").rows.size == 1
-}
-
-fn expect_placeholder(cell: Str) {
-  expect read("id,label,plant,visit\na,oak,{cell},v\n") fails :placeholder(2, "plant", _)
-  expect read("id,label,plant,visit\na,oak,p,{cell}\n") fails :placeholder(2, "visit", _)
-}
-
-test "each placeholder that the README names is refused, in any link column" {
-  cell = each("NA", "n/a", "NaN", "null", "none", "unknown", "-", "?", " N/A ", "Unknown")
-  expect_placeholder(cell)
-}
-
-// What each kind of program writes where it has no value.
-table Exporter | marks: Str {
-  excel        | "#N/A #REF! #VALUE! #NAME? #DIV/0! #NULL! #NUM! #SPILL! #CALC!"
-  sheets       | "#N/A #ERROR!"
-  r            | "NA <NA> NaN NULL"
-  pandas       | "nan <NA> None"
-  database     | `NULL \N`
-  javascript   | "null undefined NaN"
-}
-
-test "no common export's mark for a missing value links records" {
-  for mark in each(Exporter.all).marks.words() { expect_placeholder(mark) }
-}
-
-// Cells are built from their parts, so the test doesn't have to read them as the code does.
-type Cell =
-  | hashed(before: List<Piece>, digit: Digit?, after: List<Piece>)
-  | numbered(capitals: [Bool; 3], code: List<Digit>, extra: Piece?)
-  | blank(first: Blank, rest: List<Blank>, has_name: Bool)
-
-type Digit = Int where 0 <= it <= 9
-
-// None of these is a digit from 0 to 9.
-table Piece | text: Str {
-  letter    | "N"
-  cyrillic  | "\u{41d}"
-  slash     | "/"
-  hash      | "#"
-  spaced    | " v"
-  arabic    | "\u{663}"
-}
-
-table Blank  | text: Str  | is_invisible: Bool {
-  zero_width | "\u{200b}" | true
-  byte_order | "\u{feff}" | true
-  filler     | "\u{3164}" | true
-  space      | " "        | false
-  no_break   | "\u{a0}"   | false
-}
-
-fn text_of(pieces: [Piece]) -> Text { pieces.map(piece => piece.text).join("") }
-
-// Returns its text, and whether that stands for a missing value.
-fn Cell.build(self) -> (Text, Bool) {
-  match self {
-    :hashed(before, digit, after) => {
-      middle = if digit is some(number) { "{number}" } else { "" }
-      ("#{text_of(before)}{middle}{text_of(after)}", digit is none)
-    }
-    :numbered(capitals, code, extra) => {
-      word =
-        List.filled_by(3, at => if capitals[at] { "ERR"[at..at + 1] } else { "err"[at..at + 1] })
-      digits = code.map(digit => "{digit}").join("")
-      ("{word.join("")}:{digits}{extra?.text else ""}", code.size > 0 and extra is none)
-    }
-    :blank(first, rest, has_name) => {
-      all = [first] + rest
-      text = all.map(blank => blank.text).join("")
-      if has_name { ("{text}p", false) } else { (text, all.any(blank => blank.is_invisible)) }
-    }
-  }
-}
-
-test "a cell is refused exactly if it's an error in any language, or invisible" (cell: Cell) {
-  (text, is_missing) = cell.build()
-  padded = each("{text}", " {text}\u{a0}")
-  if is_missing {
-    expect_placeholder(padded)
-  } else {
-    expect refusal("id,label,plant,visit\na,oak,{padded},{padded}\n") is none
-  }
-}
-
-test "a value that only resembles a placeholder is a link" {
-  cell = each("0", "n", "na1", "-1", "unknown plant 7", "#12", "#a7", "p7?")
-  expect read("id,label,plant,visit\na,oak,{cell},\n").rows[0].links == [("plant", "{cell}")]
 }
 
 test "damaged input is read or refused, and never panics" (position: u16, new_byte: u8?) {

@@ -1,7 +1,7 @@
 // The whole history of a split, from which every version is rebuilt. It's only ever added to.
 import json { Json }
+import ./cells { normalized }
 import ./dataset { Change }
-import ./descriptions { normalized }
 import ./divide { Divide, Standing }
 import ./lists
 import ./placement { Percent }

@@ -3,6 +3,7 @@ import cli
 import io
 import system
 import ./adding
+import ./cells { LinkColumn }
 import ./commands
 import ./descriptions
 import ./divide { Standing }
@@ -38,7 +39,7 @@ type Command =
 
 data Init {
   // link the records that have the same value here
-  link: List<descriptions.LinkColumn>,
+  link: List<LinkColumn>,
   test_percent: Percent = 20,  // how much of each label to test on
 } where not link.is_empty(), "name at least one column with --link"
 

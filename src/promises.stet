@@ -1,6 +1,7 @@
 // What the ledger owes to the files that were added to it. This module has only claims.
+import ./cells { normalized }
 import ./dataset { Change, Dataset, keeps_assignments }
-import ./descriptions { Batch, Description, describes_text, normalized }
+import ./descriptions { Batch, Description, describes_text }
 import ./divide { Divide }
 import ./intake { Policy, has_row, takes_in }
 import ./ledger { Ledger }

@@ -1,10 +1,9 @@
-// Exports rewrite 12 as 12.0 or 012, and an accent as one character or two. Capitals turn a Turkish
-// ı into an I, and pasting brings invisible characters. A value that's respelled would be taken for
-// another, and would lose its links.
+// Finds a value that's a new spelling of one that its column has. It would be taken for another,
+// and would lose its links. Ids are checked along with link values, as the column `id_column`.
 import unicode
+import ./cells { id_column, meaning, shown }
 import ./dataset { Dataset, Record }
 import ./descriptions { Description }
-import ./invisibles
 import ./links { Tag }
 
 pub data Respelling { line: Size, column: Text, value: Text, other: Text }
@@ -13,58 +12,13 @@ pub fn Respelling.message(self) -> Text {
   // These two look the same on a screen.
   is_accent = unicode.nfc(@value) == unicode.nfc(@other)
   how = if is_accent { ", with an accent typed differently" } else { "" }
-  "line {@line}: the {@column} '{invisibles.shown(@value)}' is another spelling of "
-    + "'{invisibles.shown(@other)}'{how}; write it the same way each time"
-}
-
-const dotless_i = '\u{131}'
-const dot_above = '\u{307}'
-
-// Returns a value's plainest spelling, which all its spellings have in common.
-fn meaning(column: Str, value: Str) -> Text {
-  if value.is_ascii() { return whole_number(value) else value }
-
-  // Link values have been normalized, so few need any more work.
-  is_link = column != "id"
-  if is_link
-      and not value.chars.any(
-        char => char == dotless_i or char == dot_above or unicode.is_default_ignorable(char)
-      ) {
-    return value
-  }
-
-  visible = invisibles.removed(value)
-  plain = unicode.nfc(if is_link { with_plain_i(visible) } else { visible })
-  whole_number(plain) else plain
-}
-
-// A link value is in lower case, where İ is an i with a dot above it, among any other accents.
-fn with_plain_i(value: Str) -> Text {
-  var plain = "", is_on_i = false
-  for char in unicode.nfd(value).chars {
-    if unicode.category(char) != :nonspacing_mark { is_on_i = char == 'i' or char == dotless_i }
-    if is_on_i and char == dot_above { continue }
-    plain.push_char(if char == dotless_i { 'i' } else { char })
-  }
-
-  plain
-}
-
-// Returns its digits without leading zeros. They stay text, since there may be any number of them.
-fn whole_number(value: Str) -> Str? {
-  (digits, fraction) = value.cut('.')
-  if value.is_empty() or not digits.bytes.all(byte => byte.is_digit()) { return none }
-  if fraction is some(zeros) and (zeros.is_empty() or zeros.bytes.any(byte => byte != '0')) {
-    return none
-  }
-
-  significant = digits.trim_start_chars("0")
-  if significant.is_empty() { "0" } else { significant }
+  "line {@line}: the {@column} '{shown(@value)}' is another spelling of "
+    + "'{shown(@other)}'{how}; write it the same way each time"
 }
 
 // Says that a record has this value, spelled this way, as its id or in a link column.
 pub spec fn has_value(records: [Record], tags: [Tag], column: Str, value: Str) -> Bool {
-  (column == "id" and any record in records { record.id == value })
+  (column == id_column and any record in records { record.id == value })
     or any tag in tags { tag.column == column and tag.value == value }
 }
 
@@ -75,7 +29,7 @@ pub spec fn is_respelling(column: Str, value: Str, other: Str) -> Bool {
 // Says that one of the rows has this value, as its id or in a link column.
 pub spec fn gives_value(rows: [Description], column: Str, value: Str) -> Bool {
   any row in rows {
-    (column == "id" and row.id == value)
+    (column == id_column and row.id == value)
       or any link in row.links { link.0 == column and link.1 == value }
   }
 }
@@ -130,7 +84,7 @@ fn see_known(known: Dataset) -> Seen {
       has_seen(seen, column, value) == has_value(known.records[..at], [], column, value)
     }
 
-    _ = see(edit seen, "id", record.id)
+    _ = see(edit seen, id_column, record.id)
   }
 
   for at, tag in known.tags {
@@ -147,10 +101,11 @@ fn see_known(known: Dataset) -> Seen {
 fn is_plain(column: Str, value: Str) -> Bool { meaning(column, value) == value }
 
 fn are_all_plain(known: Dataset, rows: [Description]) -> Bool {
-  known.records.all(record => is_plain("id", record.id))
+  known.records.all(record => is_plain(id_column, record.id))
     and known.tags.all(tag => is_plain(tag.column, tag.value))
     and rows.all(
-      row => is_plain("id", row.id) and row.links.all(((column, value)) => is_plain(column, value))
+      row => is_plain(id_column, row.id)
+        and row.links.all(((column, value)) => is_plain(column, value))
     )
 }
 
@@ -181,8 +136,8 @@ pub fn find_respelling(known: Dataset, rows: [Description]) -> Respelling? {
       }
     }
 
-    if see(edit seen, "id", row.id) is some(other) {
-      return Respelling { line: row.line, column: "id", value: row.id, other }
+    if see(edit seen, id_column, row.id) is some(other) {
+      return Respelling { line: row.line, column: id_column, value: row.id, other }
     }
 
     spec before = seen

@@ -1,3 +1,4 @@
+import ./cells { normalized }
 import ./dataset { Change, Side }
 import ./intake { Policy, placed, plan, rows }
 
@@ -90,7 +91,7 @@ fn Value.typed(self) -> Text {
 
 // A link value is saved in one form, whatever its case and however its accents were typed.
 fn Value.spelled(self, column: Str) -> Text {
-  if column == "id" { @typed() } else { descriptions.normalized(@typed()) }
+  if column == "id" { @typed() } else { normalized(@typed()) }
 }
 
 fn Value.shown(self, column: Str) -> Text {
