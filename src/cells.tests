@@ -1,4 +1,4 @@
-import ./descriptions { read, refusal }
+import ./descriptions { Link, read, refusal }
 
 test "an accent matches however it was typed" {
   rows = read("id,label,plant,visit\na,oak,Ch\u{ea}ne,\nb,oak,che\u{302}ne,\n").rows
@@ -109,7 +109,8 @@ test "a cell is refused exactly if it's an error in any language, or invisible" 
 
 test "a value that only resembles a placeholder is a link" {
   cell = each("0", "n", "na1", "-1", "unknown plant 7", "#12", "#a7", "p7?")
-  expect read("id,label,plant,visit\na,oak,{cell},\n").rows[0].links == [("plant", "{cell}")]
+  expect read("id,label,plant,visit\na,oak,{cell},\n").rows[0].links
+    == [Link { column: "plant", value: cell }]
 }
 
 test "a mark that isn't listed is a link, and so is a placeholder with an invisible character" {

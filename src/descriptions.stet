@@ -5,8 +5,13 @@ import csv
 import unicode
 import ./cells { is_placeholder, normalized, shown }
 
-// One row. `links` has a column's name and its value for each link cell that isn't empty.
-pub data Description { line: Size, id: Text, label: Text, links: List<(Text, Text)> }
+// A link cell that isn't empty. Its column's name and its value are both normalized.
+pub data Link { column: Text, value: Text }
+
+pub Link is Ordered
+
+// One row.
+pub data Description { line: Size, id: Text, label: Text, links: List<Link> }
 
 pub data Batch { rows: List<Description>, ignored_columns: List<Text> }
 
@@ -47,12 +52,13 @@ pub spec fn describes(row: Description, header: [Text], cells: [Text], columns: 
     and (every column in columns {
       any at, name in header {
         normalized(name) == column
-          and (normalized(cells[at]) == "" or row.links.has((column, normalized(cells[at]))))
+          and (normalized(cells[at]) == ""
+            or row.links.has(Link { column, value: normalized(cells[at]) }))
       }
     })
     and (every link in row.links {
-      columns.has(link.0) and link.1 != "" and any at, name in header {
-        normalized(name) == link.0 and normalized(cells[at]) == link.1
+      columns.has(link.column) and link.value != "" and any at, name in header {
+        normalized(name) == link.column and normalized(cells[at]) == link.value
       }
     })
 }
@@ -207,24 +213,24 @@ fn Layout.describe(self, line: Size, cells: [Text], link_columns: [Text]) -> Des
   if id.is_empty() { fail Problem.empty_cell(line, "id") }
   if label.is_empty() { fail Problem.empty_cell(line, "label") }
 
-  var links = List<(Text, Text)>()
+  var links = List<Link>()
   for at, column in link_columns {
     invariant every done in 0..at {
       @links[done] < cells.size
         and (normalized(cells[@links[done]]) == ""
-          or links.has((link_columns[done], normalized(cells[@links[done]]))))
+          or links.has(Link { column: link_columns[done], value: normalized(cells[@links[done]]) }))
     }
 
     invariant every link in links {
-      link.1 != "" and any done in 0..at {
-        link_columns[done] == link.0 and normalized(cells[@links[done]]) == link.1
+      link.value != "" and any done in 0..at {
+        link_columns[done] == link.column and normalized(cells[@links[done]]) == link.value
       }
     }
 
     cell = cells[@links[at]]
     value = normalized(cell)
     if is_placeholder(value) { fail Problem.placeholder(line, column, cell) }
-    if not value.is_empty() { links.push((column, value)) }
+    if not value.is_empty() { links.push(Link { column, value }) }
   }
 
   Description { line, id, label, links }

@@ -4,8 +4,14 @@ pub fn read(text: Str) -> Batch { parse(text, ["plant", "visit"]) }
 
 test "columns are found by name, and link values are normalized" {
   batch = read("\u{feff}Visit,path, ID ,label,plant\r\n,x.jpg, A1 ,\"Oak, red\", P7\r\n,,,,\r\n")
-  expect batch.rows
-    == [Description { line: 2, id: "A1", label: "Oak, red", links: [("plant", "p7")] }]
+  expect batch.rows == [
+    Description {
+      line: 2,
+      id: "A1",
+      label: "Oak, red",
+      links: [Link { column: "plant", value: "p7" }],
+    },
+  ]
   expect batch.ignored_columns == ["path"]
 }
 

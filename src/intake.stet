@@ -1,7 +1,7 @@
 // Finds what's new in a batch of descriptions, as a change to the dataset.
 import ./arrivals { costs_no_test_record }
 import ./dataset { Change, Correction, Dataset, Record, Side }
-import ./descriptions { Description }
+import ./descriptions { Description, Link }
 import ./links { Tag }
 import ./placement { Percent }
 import ./spellings { Respelling, find_respelling, has_value, is_respelling }
@@ -41,16 +41,17 @@ pub spec fn has_row(records: [Record], tags: [Tag], row: Description) -> Bool {
   }
 }
 
-pub spec fn has_link(tags: [Tag], number: Int, link: (Text, Text)) -> Bool {
+pub spec fn has_link(tags: [Tag], number: Int, link: Link) -> Bool {
   any tag in tags {
-    tag.record == number and tag.column == link.0 and tag.value == link.1
+    tag.record == number and tag.column == link.column and tag.value == link.value
   }
 }
 
 // Says that one of the rows gives this tag to its record.
 pub spec fn is_described(records: [Record], tag: Tag, rows: [Description]) -> Bool {
   tag.record < records.size and any row in rows {
-    row.id == records[tag.record].id and row.links.has((tag.column, tag.value))
+    row.id == records[tag.record].id
+      and row.links.has(Link { column: tag.column, value: tag.value })
   }
 }
 
@@ -174,15 +175,18 @@ fn add_new_tags(edit tags: List<Tag>, edit seen: Set<Tag>, record: Size, rows: [
   claim (old tags).is_prefix_of(tags)
   claim every tag in seen { (old seen).has(tag) or tags.has(tag) }
   claim every row in rows {
-    every link in row.links { seen.has(Tag { record, column: link.0, value: link.1 }) }
+    every link in row.links {
+      seen.has(Tag { record, column: link.column, value: link.value })
+    }
   }
 
   claim every at in (old tags).size..tags.size {
-    tags[at].record == record
-      and any row in rows { row.links.has((tags[at].column, tags[at].value)) }
+    tags[at].record == record and any row in rows {
+      row.links.has(Link { column: tags[at].column, value: tags[at].value })
+    }
   }
 
-  for (column, value) in rows.flat_map(row => row.links).sorted() {
+  for Link { column, value } in rows.flat_map(row => row.links).sorted() {
     tag = Tag { record, column, value }
     if seen.add(tag) { tags.push(tag) }
   }

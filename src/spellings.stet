@@ -3,7 +3,7 @@
 import unicode
 import ./cells { id_column, meaning, shown }
 import ./dataset { Dataset, Record }
-import ./descriptions { Description }
+import ./descriptions { Description, Link }
 import ./links { Tag }
 
 pub data Respelling { line: Size, column: Text, value: Text, other: Text }
@@ -30,7 +30,7 @@ pub spec fn is_respelling(column: Str, value: Str, other: Str) -> Bool {
 pub spec fn gives_value(rows: [Description], column: Str, value: Str) -> Bool {
   any row in rows {
     (column == id_column and row.id == value)
-      or any link in row.links { link.0 == column and link.1 == value }
+      or any link in row.links { link.column == column and link.value == value }
   }
 }
 
@@ -105,7 +105,7 @@ fn are_all_plain(known: Dataset, rows: [Description]) -> Bool {
     and known.tags.all(tag => is_plain(tag.column, tag.value))
     and rows.all(
       row => is_plain(id_column, row.id)
-        and row.links.all(((column, value)) => is_plain(column, value))
+        and row.links.all(link => is_plain(link.column, link.value))
     )
 }
 
@@ -141,13 +141,13 @@ pub fn find_respelling(known: Dataset, rows: [Description]) -> Respelling? {
     }
 
     spec before = seen
-    for done, (column, value) in row.links {
+    for done, Link { column, value } in row.links {
       invariant only_known_clash(seen, known)
       invariant every place: Text, each: Text {
         if has_seen(before, place, each) { has_seen(seen, place, each) }
       }
 
-      invariant every link in row.links[..done] { has_seen(seen, link.0, link.1) }
+      invariant every link in row.links[..done] { has_seen(seen, link.column, link.value) }
 
       if see(edit seen, column, value) is some(other) {
         return Respelling { line: row.line, column, value, other }

@@ -20,11 +20,12 @@ spec fn Layout.gives(self, row: Description, cells: [Text], columns: [Text]) -> 
     and @links.size == columns.size
     and (every at, link in @links {
       link < cells.size
-        and (normalized(cells[link]) == "" or row.links.has((columns[at], normalized(cells[link]))))
+        and (normalized(cells[link]) == ""
+          or row.links.has(Link { column: columns[at], value: normalized(cells[link]) }))
     })
     and (every link in row.links {
-      link.1 != "" and any at, column in columns {
-        column == link.0 and normalized(cells[@links[at]]) == link.1
+      link.value != "" and any at, column in columns {
+        column == link.column and normalized(cells[@links[at]]) == link.value
       }
     })
 }
