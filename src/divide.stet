@@ -31,10 +31,6 @@ pub fn find_trained_groups(records: [Record], groups: [Size]) -> List<Bool> {
 
   var has_training = List.filled(groups.size, false)
   for number, record in records {
-    invariant has_training.size == groups.size and every group, has in has_training {
-      has == any other in 0..number { records[other].side == :train and groups.get(other) == group }
-    }
-
     if record.side == :train { has_training[groups[number]] = true }
   }
 

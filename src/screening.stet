@@ -93,6 +93,8 @@ pub fn screen(before: Divide, after: Divide) -> Screening {
 
   // The known records' new links count first.
   leaked = find_exposed_among(dataset, known, number => number < known)
+
+  // This and the three like it tie each list of marks to its rule above.
   prove every number, each in leaked { each == leaks_anyway(dataset, known, number) }
   tested = List.filled_by(leaked.size, number => number < known and not leaked[number])
   doubts = find_shared(dataset.tags, tested, List.filled_by(tested.size, number => number >= known))

@@ -142,7 +142,7 @@ proof fn held_record_costs_another(dataset: Dataset, known: Int, held: [Size], o
     exposure_spreads(dataset.records, tags, known, one, other)
   }
 
-  prove is_exposed(dataset.records, tags, one, known)
+  prove is_exposed(dataset.records, tags, one, known)  // So keeping it links it to training.
   prove every tested in 0..known {
     if share_a_tag(dataset.tags, one, tested) { leaks_without(dataset, known, others, tested) }
   } by {
