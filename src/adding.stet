@@ -52,6 +52,7 @@ pub fn add(folder: Path, take was: Ledger, stamp: Stamp, text: Str, request: Req
         or (store.save never called and identical(divide, was.divide_at(version))))
   }
 
+  // Missing files' leaks have also been told if the run fails, or saves nothing.
   claim if fails or store.save never called { has_told_leaks() }
 
   // A file is accepted without a save only if the ledger already has all of it.

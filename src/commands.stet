@@ -45,9 +45,11 @@ fn AddOptions.request(self) -> Request {
 
 pub fn add(folder: Path, file: Path, options: AddOptions) -> Text {
   claim if options.dry_run { io.save never called and io.make_folders never called }
+  claim before store.load_stamped(_) { store.lock returned _ }
+
+  // A real run ends as `adding.add` does, so that function's claims hold of the whole command.
   claim if succeeds and not options.dry_run { adding.add returned _ }
   claim if fails { adding.add never returned _ }
-  claim before store.load_stamped(_) { store.lock returned _ }
 
   // What's added is this file, with these options, to the ledger as it was loaded.
   claim before adding.add(place, was, stamp, text, request) {

@@ -14,8 +14,10 @@ import ./proposals
 import ./store
 import ./testability
 
-// Only `add` replaces the ledger, and the claims on these two functions say how.
+// Only `add` replaces the ledger or writes a version's files. The claims on `commands.add` and
+// `adding.add` say how.
 claim never uses store.save except [adding.add]
+claim never uses store.write_files except [adding.add]
 claim never uses adding.add except [commands.add]
 
 // Nothing but printing a list may do without the checks for a damaged ledger and a wrong copy.
