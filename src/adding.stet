@@ -15,10 +15,11 @@ import ./proposals { Request, latest_leaks, propose }
 import ./reports
 import ./store { Stamp }
 
-pub fn dry_run(take ledger: Ledger, text: Str, request: Request) -> Text {
+pub fn dry_run(take ledger: Ledger, take text: Text, request: Request) -> Text {
   proved require ledger.is_sealed()
 
   proposal = propose(edit ledger, text, request)
+  drop(text)  // It can be hundreds of megabytes.
   if proposal.recap is some(found) { return reports.nothing_new(ledger.latest(), found) }
 
   after = ledger.append(proposal.change)
@@ -26,7 +27,13 @@ pub fn dry_run(take ledger: Ledger, text: Str, request: Request) -> Text {
 }
 
 // `was` is the ledger that was loaded with this stamp. The caller holds the folder's lock.
-pub fn add(folder: Path, take was: Ledger, stamp: Stamp, text: Str, request: Request) -> Text {
+pub fn add(
+  folder: Path,
+  take was: Ledger,
+  stamp: Stamp,
+  take text: Text,
+  request: Request,
+) -> Text {
   proved require was.is_sealed()
 
   // What's saved is the old ledger and one more version, which is the one that the file calls for.
@@ -62,6 +69,7 @@ pub fn add(folder: Path, take was: Ledger, stamp: Stamp, text: Str, request: Req
 
   var ledger = was
   proposal = propose(edit ledger, text, request)
+  drop(text)  // It can be hundreds of megabytes.
   (latest, before) = (ledger.latest(), proposal.before)
   proof promises.rows_are_taken_in(
     ledger.changes, before.dataset, proposal.change, proposal.batch.rows,
