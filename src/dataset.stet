@@ -53,6 +53,7 @@ pub fn Dataset.after(changes: [Change]) -> Dataset {
   }
 
   var numbers = Map<Text, Size>()
+  numbers.reserve(records.size)
   for number, record in records {
     if numbers.has(record.id) { fail InvalidChange.repeated_id }
     numbers[record.id] = number
